@@ -1,0 +1,11 @@
+import ./geometry { Coordinate, Length, Patch, Point, Rectangle }
+
+pub fn patch(
+  x: Coordinate,
+  y: Coordinate,
+  width: Length,
+  height: Length,
+  from: (Coordinate, Coordinate),
+) -> Patch {
+  Patch { area: Rectangle { x, y, width, height }, from: Point { x: from.0, y: from.1 } }
+}
