@@ -10,3 +10,20 @@ pub data Rectangle { x: Coordinate, y: Coordinate, width: Length, height: Length
 
 // Covers `area` with the rectangle of the same size whose top left pixel is `from`.
 pub data Patch { area: Rectangle, from: Point }
+
+pub Point is Shown {
+  fn text(self) -> Text { "{@x},{@y}" }
+}
+
+pub fn Rectangle.right(self) -> Int { @x + @width }
+pub fn Rectangle.bottom(self) -> Int { @y + @height }
+
+pub fn Rectangle.fits(self, width: Length, height: Length) -> Bool {
+  @right() <= width and @bottom() <= height
+}
+
+pub fn Patch.source(self) -> Rectangle { Rectangle { ..@area, x: @from.x, y: @from.y } }
+
+pub fn Patch.fits(self, width: Length, height: Length) -> Bool {
+  @area.fits(width, height) and @source().fits(width, height)
+}

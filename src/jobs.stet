@@ -1,0 +1,77 @@
+// What the restorer asks for, and the repair list that says it:
+//
+//     repair 10,20 8x3 from 10,30   # cover this area with the one of the same size at 10,30
+//     scratch 40,5 1x60             # this is damaged too, so don't copy it
+import ./geometry { Coordinate, Length, Patch, Point, Rectangle }
+
+// `line` is where the list asks for it, which is how messages name it.
+pub data Repair { patch: Patch, line: Size }
+
+// The repairs are in the order that the restorer chose them.
+pub data Job { width: Length, height: Length, repairs: List<Repair>, scratches: List<Rectangle> }
+  where every repair in repairs { repair.patch.fits(width, height) },
+    every scratch in scratches { scratch.fits(width, height) }
+
+pub table Mistake | message: Str {
+  bad_line        | "expected `repair X,Y WxH from X,Y` or `scratch X,Y WxH`"
+  bad_point       | "expected a position such as 10,20"
+  bad_size        | "expected a size such as 8x3"
+  empty_area      | "the area is empty"
+  area_outside    | "the area isn't inside the photo"
+  source_outside  | "the source isn't inside the photo"
+}
+
+pub data BadLine { line: Size, mistake: Mistake }
+
+type Entry = blank | repair(Patch) | scratch(Rectangle)
+
+const byte_order_mark = "\u{feff}"
+
+// Reads a repair list for a photo of this size.
+pub fn parse(list: [u8], width: Length, height: Length) -> Job {
+  var repairs = List<Repair>(), scratches = List<Rectangle>(), line = 0
+  for text in (list.strip_prefix(byte_order_mark) else list).split('\n') {
+    line += 1
+    entry = parse_entry(text, width, height) catch mistake { fail BadLine { line, mistake } }
+    match entry {
+      :blank => {}
+      :repair(patch) => repairs.push(Repair { patch, line })
+      :scratch(area) => scratches.push(area)
+    }
+  }
+
+  Job { width, height, repairs, scratches }
+}
+
+fn parse_entry(text: [u8], width: Length, height: Length) -> Entry {
+  (uncommented, _) = text.cut('#')
+  match uncommented.utf8_lossy().words().list() {
+    [] => :blank
+    ["scratch", corner, size] => :scratch(parse_area(corner, size, width, height))
+    ["repair", corner, size, "from", source] => {
+      area = parse_area(corner, size, width, height)
+      patch = Patch { area, from: parse_point(source, outside: :source_outside) }
+      if not patch.source().fits(width, height) { fail Mistake.source_outside }
+      :repair(patch)
+    }
+    else => fail Mistake.bad_line
+  }
+}
+
+fn parse_area(corner: Str, size: Str, width: Length, height: Length) -> Rectangle {
+  Point { x, y } = parse_point(corner, outside: :area_outside)
+  (across, down) = parse_pair(size, 'x') else fail Mistake.bad_size
+  if across == 0 or down == 0 { fail Mistake.empty_area }
+  if across > width - x or down > height - y { fail Mistake.area_outside }
+  Rectangle { x, y, width: across, height: down }
+}
+
+fn parse_point(text: Str, outside: Mistake) -> Point {
+  (x, y) = parse_pair(text, ',') else fail Mistake.bad_point
+  Point { x: Coordinate.of(x) else fail outside, y: Coordinate.of(y) else fail outside }
+}
+
+fn parse_pair(text: Str, separator: Ascii) -> (Int, Int)? {
+  (first, second) = text.cut(separator)
+  (try first.parse_digits(10), try (try second).parse_digits(10))
+}

@@ -1,0 +1,41 @@
+import ./helpers { patch }
+
+test "a list has repairs, scratches, comments and blank lines" {
+  list = "\u{feff}# The collar\r\n\r\nrepair 1,2 3x4 from 7,0 # lace\r\n\tscratch  0,5 10x1"
+  expect parse(list, 10, 6) == Job {
+    width: 10,
+    height: 6,
+    repairs: [Repair { patch: patch(1, 2, 3, 4, from: (7, 0)), line: 3 }],
+    scratches: [Rectangle { x: 0, y: 5, width: 10, height: 1 }],
+  }
+}
+
+test "an empty list asks for nothing" { expect parse("", 1, 1).repairs == [] }
+
+test "a comment may be in any encoding" {
+  expect parse(concat(["scratch 0,0 1x1 # caf", [0xe9]]), 1, 1).scratches.size == 1
+}
+
+test "a mistake is reported with its line" {
+  cases: List<(Text, Mistake)> = [
+    ("mend 0,0 1x1 from 1,1", :bad_line),
+    ("repair 0,0 1x1", :bad_line),
+    ("scratch 0,0 1x1 from 1,1", :bad_line),
+    ("scratch 0 1x1", :bad_point),
+    ("scratch -1,0 1x1", :bad_point),
+    ("repair 0,0 1x1 from 1,1,1", :bad_point),
+    ("scratch 0,0 1x", :bad_size),
+    ("scratch 0,0 0x1", :empty_area),
+    ("scratch 0,0 1x0", :empty_area),
+    ("scratch 9,0 2x1", :area_outside),
+    ("scratch 0,5 1x2", :area_outside),
+    ("scratch 70000,0 1x1", :area_outside),
+    ("repair 1,0 9223372036854775807x1 from 0,0", :area_outside),
+    ("repair 0,0 2x2 from 9,0", :source_outside),
+    ("repair 0,0 2x2 from 0,5", :source_outside),
+    ("repair 0,0 2x2 from 0,70000", :source_outside),
+  ]
+  (text, expected) = cases[each(0..cases.size)]
+  expect parse("# first\n{text}\n", 10, 6) fails BadLine { line: 2, mistake }
+    and mistake == expected
+}
