@@ -22,6 +22,15 @@ pub fn Rectangle.fits(self, width: Length, height: Length) -> Bool {
   @right() <= width and @bottom() <= height
 }
 
+pub spec fn Rectangle.covers(self, x: Int, y: Int) -> Bool {
+  @x <= x < @x + @width and @y <= y < @y + @height
+}
+
+// Returns the pixel that this patch copies to `point`, which has to be in its area.
+pub fn Patch.source_of(self, point: Point) -> Point {
+  Point { x: point.x - @area.x + @from.x, y: point.y - @area.y + @from.y }
+}
+
 pub fn Patch.source(self) -> Rectangle { Rectangle { ..@area, x: @from.x, y: @from.y } }
 
 pub fn Patch.fits(self, width: Length, height: Length) -> Bool {
