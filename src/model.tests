@@ -1,0 +1,58 @@
+// A slow and obvious version of the rules, which shares no logic with the program, and small
+// crowded jobs to try it on.
+import random
+import ./geometry { Patch, Point, Rectangle }
+import ./jobs { Job, Repair }
+
+pub fn random_job(seed: u64) -> Job {
+  var rng = random.new(seed)
+  width = 1 + rng.below(12)
+  height = 1 + rng.below(8)
+  var repairs = List<Repair>(), scratches = List<Rectangle>()
+  for line in 1..=rng.below(8) {
+    area = random_area(edit rng, width, height)
+    from = Point { x: rng.below(width - area.width + 1), y: rng.below(height - area.height + 1) }
+    repairs.push(Repair { patch: Patch { area, from }, line })
+  }
+
+  for _ in 0..rng.below(2) { scratches.push(random_area(edit rng, width, height)) }
+  Job { width, height, repairs, scratches }
+}
+
+fn random_area(edit rng: random.Rng, photo_width: Int, photo_height: Int) -> Rectangle {
+  width = 1 + rng.below(photo_width.ceil_div(2))
+  height = 1 + rng.below(photo_height.ceil_div(2))
+  x = rng.below(photo_width - width + 1)
+  y = rng.below(photo_height - height + 1)
+  Rectangle { x, y, width, height }
+}
+
+// Returns the photo's pixels in reading order.
+pub fn points(job: Job) -> List<Point> {
+  List.filled_by(job.width * job.height, at => Point { x: at % job.width, y: at / job.width })
+}
+
+fn is_in(area: Rectangle, point: Point) -> Bool {
+  0 <= point.x - area.x < area.width and 0 <= point.y - area.y < area.height
+}
+
+pub fn last_repair(job: Job, point: Point) -> Repair? {
+  try job.repairs.last_where(repair => is_in(repair.patch.area, point))
+}
+
+pub fn chosen_source(job: Job, point: Point) -> Point? {
+  Patch { area, from } = (try last_repair(job, point)).patch
+  Point { x: from.x + (point.x - area.x), y: from.y + (point.y - area.y) }
+}
+
+// Returns the undamaged pixel outside every repair that a pixel's sources lead to, if there is one.
+pub fn clean_origin(job: Job, start: Point) -> Point? {
+  var point = start
+  for _ in 0..=job.width * job.height {
+    point = chosen_source(job, point) else {
+      return if job.scratches.any(scratch => is_in(scratch, point)) { none } else { point }
+    }
+  }
+
+  none
+}

@@ -1,0 +1,90 @@
+// Finds which pixels can be repaired. A pixel's source may be under repair too, so this follows
+// each chain of sources until it reaches a clean pixel or a scratch, or comes back to itself.
+import ./choices { Choices }
+import ./geometry { Point }
+import ./grid { Grid }
+
+pub type Cause =
+  | scratch(Point)       // It copies this pixel, which is damaged and has no repair.
+  | circle(Point)        // The sources of this pixel of its own lead back to that pixel.
+  | waiting(line: Size)  // It borrows from a part of that repair which can't be made.
+
+// A repair that can't be made in full.
+pub data Unfinished { line: Size, pixels_left: Size, cause: Cause }
+
+pub data Trace {
+  repairable: List<Point>,  // If a pixel's source is here too, the source comes first.
+  unfinished: List<Unfinished>,
+}
+
+type State = clean | scratched | untraced | on_chain | stuck
+type Setback { pixels_left: Size = 0, cause: Cause? = none }
+
+type Tracer {
+  choices: read Choices,
+  states: Grid<State>,
+  setbacks: List<Setback>,  // There's one for each repair.
+  chain: List<Point> = [],
+  repairable: List<Point> = [],
+}
+
+pub fn trace(choices: Choices) -> Trace {
+  job = choices.job
+  var states = Grid.filled(job.width, job.height, State.clean)
+  for scratch in job.scratches { states.fill(scratch, :scratched) }
+  for repair in job.repairs { states.fill(repair.patch.area, :untraced) }
+
+  var tracer = Tracer { choices, states, setbacks: List.filled(job.repairs.size, Setback {}) }
+  for y in 0..job.height {
+    for x in 0..job.width { tracer.follow(Point { x, y }) }
+  }
+
+  var unfinished = List<Unfinished>()
+  for index, Setback { pixels_left, cause } in tracer.setbacks {
+    if cause is some(known) {
+      unfinished.push(Unfinished { line: job.repairs[index].line, pixels_left, cause: known })
+    }
+  }
+
+  Trace { repairable: take tracer.repairable, unfinished }
+}
+
+// Settles every pixel on the chain that begins at `start`, from its far end.
+fn Tracer.follow(edit self, start: Point) {
+  var end = start
+  while @states.at(end) is :untraced {
+    @states.set(end, :on_chain)
+    @chain.push(end)
+    end = @choices.source_of(end)
+  }
+
+  var is_in_circle = @states.at(end) is :on_chain
+  while @chain.pop() is some(point) {
+    source = @choices.source_of(point)
+    if @states.at(source) is :clean {
+      @states.set(point, :clean)
+      @repairable.push(point)
+    } else if @states.at(source) is :scratched {
+      @give_up(point, :scratch(source))
+    } else if is_in_circle {
+      @give_up(point, :circle(point))
+      is_in_circle = point != end
+    } else {
+      @give_up(point, :waiting(@choices.job.repairs[@choices.winner(source)].line))
+    }
+  }
+}
+
+// A repair keeps its first cause, unless a later one shows that its own source has to change. It's
+// never left waiting for itself, since a source is settled before the pixel that waits for it.
+fn Tracer.give_up(edit self, point: Point, cause: Cause) {
+  @states.set(point, :stuck)
+  edit setback = @setbacks[@choices.winner(point)]
+  setback.pixels_left += 1
+  replaces = match setback.cause {
+    none => true
+    some(first) => first is :waiting(_) and cause is not :waiting(_)
+  }
+
+  if replaces { setback.cause = cause }
+}

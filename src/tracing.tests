@@ -1,0 +1,84 @@
+import ./jobs
+import ./model
+
+fn unfinished(list: Str) -> List<Unfinished> { trace(Choices(jobs.parse(list, 10, 1))).unfinished }
+
+fn at(x: Int) -> Point { Point { x, y: 0 } }
+
+test "a scratch under the source stops only the pixels that would copy it" {
+  expect unfinished("repair 0,0 4x1 from 5,0\nscratch 6,0 2x1")
+    == [Unfinished { line: 1, pixels_left: 2, cause: :scratch(at(6)) }]
+}
+
+test "a scratch that's repaired can be borrowed from" {
+  expect unfinished("scratch 2,0 2x1\nrepair 0,0 2x1 from 2,0\nrepair 2,0 2x1 from 8,0") == []
+}
+
+test "repairs that swap areas are a circle, and one that borrows from them only waits" {
+  expect unfinished("repair 0,0 1x1 from 2,0\nrepair 2,0 2x1 from 4,0\nrepair 4,0 2x1 from 2,0")
+    == [
+      Unfinished { line: 1, pixels_left: 1, cause: :waiting(2) },
+      Unfinished { line: 2, pixels_left: 2, cause: :circle(at(2)) },
+      Unfinished { line: 3, pixels_left: 2, cause: :circle(at(4)) },
+    ]
+}
+
+test "a repair that is its own source is a circle" {
+  expect unfinished("repair 3,0 2x1 from 3,0")
+    == [Unfinished { line: 1, pixels_left: 2, cause: :circle(at(3)) }]
+}
+
+test "a repair that both waits and copies a scratch is blamed for the scratch" {
+  expect unfinished("repair 0,0 2x1 from 4,0\nrepair 4,0 1x1 from 5,0\nscratch 5,0 1x1")[0]
+    == Unfinished { line: 1, pixels_left: 2, cause: :scratch(at(5)) }
+}
+
+test "every pixel is repairable or counted as left, as the model says" {
+  for seed in 0..2000 {
+    job = model.random_job(u64(seed))
+    traced = trace(Choices(job))
+    requested = model.points(job).filter(point => model.last_repair(job, point) is not none)
+    expect traced.repairable.sorted_by(point => (point.y, point.x))
+      == requested.filter(point => model.clean_origin(job, point) is not none)
+
+    for repair in job.repairs {
+      left = requested.filter(point => {
+        model.last_repair(job, point) == repair and model.clean_origin(job, point) is none
+      })
+
+      reports = traced.unfinished.filter(report => report.line == repair.line)
+      expect reports.map(report => report.pixels_left)
+        == if left.is_empty() { [] } else { [left.size] }
+      for report in reports {
+        expect report.cause != :waiting(repair.line)
+        expect left.any(point => is_cause(job, point, report.cause))
+        if report.cause is :waiting(_) { expect not left.any(point => is_at_fault(job, point)) }
+      }
+    }
+  }
+}
+
+// These three are about a pixel that can't be repaired.
+fn is_cause(job: jobs.Job, point: Point, cause: Cause) -> Bool {
+  source = model.chosen_source(job, point) else return false
+  match cause {
+    :scratch(pixel) => pixel == source and model.last_repair(job, source) is none
+    :circle(pixel) => pixel == point and comes_back(job, point)
+    :waiting(line) => model.last_repair(job, source)?.line == line
+  }
+}
+
+fn is_at_fault(job: jobs.Job, point: Point) -> Bool {
+  source = model.chosen_source(job, point) else return false
+  model.last_repair(job, source) is none or comes_back(job, point)
+}
+
+fn comes_back(job: jobs.Job, start: Point) -> Bool {
+  var point = start
+  for _ in 0..job.width * job.height {
+    point = model.chosen_source(job, point) else return false
+    if point == start { return true }
+  }
+
+  false
+}
