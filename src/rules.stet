@@ -1,0 +1,193 @@
+// The rules that a recipe has to keep, and an audit that's proved to pass only patches that keep
+// them. Nothing here depends on how the patches were found.
+import ./choices { Choices, is_last_choice, is_requested }
+import ./geometry { Patch, Point, Rectangle }
+import ./grid { Grid }
+import ./jobs { Job }
+
+pub spec fn is_marked(job: Job, x: Int, y: Int) -> Bool {
+  is_requested(job.repairs, x, y) or any scratch in job.scratches { scratch.covers(x, y) }
+}
+
+pub spec fn is_patched(patches: [Patch], x: Int, y: Int) -> Bool {
+  any patch in patches { patch.area.covers(x, y) }
+}
+
+// Whether a pixel is still marked as damaged once these patches are done.
+pub spec fn is_damaged(job: Job, done: [Patch], x: Int, y: Int) -> Bool {
+  is_marked(job, x, y) and not is_patched(done, x, y)
+}
+
+// No patch copies a pixel that's outside the photo, or still marked as damaged at that step.
+pub spec fn copies_only_clean(job: Job, patches: [Patch]) -> Bool {
+  every step, patch in patches {
+    patch.fits(job.width, job.height) and has_clean_source(job, patches[..step], patch)
+  }
+}
+
+pub spec fn has_clean_source(job: Job, done: [Patch], patch: Patch) -> Bool {
+  every y in patch.from.y..patch.from.y + patch.area.height {
+    every x in patch.from.x..patch.from.x + patch.area.width { not is_damaged(job, done, x, y) }
+  }
+}
+
+// Every pixel that this patch writes is in a repair area, and is copied from where the last repair
+// that covers it says.
+pub spec fn follows_choices(job: Job, patch: Patch) -> Bool {
+  every y in patch.area.y..patch.area.y + patch.area.height {
+    every x in patch.area.x..patch.area.x + patch.area.width {
+      any index, repair in job.repairs {
+        is_last_choice(job.repairs, index, x, y)
+          and patch.from.x - patch.area.x == repair.patch.from.x - repair.patch.area.x
+          and patch.from.y - patch.area.y == repair.patch.from.y - repair.patch.area.y
+      }
+    }
+  }
+}
+
+// A requested pixel is left only if its repair's line is reported, and its source is still damaged
+// after the last patch.
+pub spec fn reports_the_rest(job: Job, patches: [Patch], reported: Set<Size>) -> Bool {
+  every y in 0..job.height {
+    every x in 0..job.width { is_accounted_for(job, patches, reported, x, y) }
+  }
+}
+
+pub spec fn is_accounted_for(
+  job: Job,
+  patches: [Patch],
+  reported: Set<Size>,
+  x: Int,
+  y: Int,
+) -> Bool {
+  every index, repair in job.repairs {
+    Patch { area, from } = repair.patch
+    if is_last_choice(job.repairs, index, x, y) and not is_patched(patches, x, y) {
+      reported.has(repair.line)
+        and is_damaged(job, patches, x - area.x + from.x, y - area.y + from.y)
+    }
+  }
+}
+
+pub spec fn keeps_rules(job: Job, patches: [Patch], reported: Set<Size>) -> Bool {
+  copies_only_clean(job, patches)
+    and every patch in patches { follows_choices(job, patch) }
+    and reports_the_rest(job, patches, reported)
+}
+
+// Steps through the patches with a map of the damage. `reported` has the unfinished repairs' lines.
+pub fn audit(choices: Choices, patches: [Patch], reported: Set<Size>) -> Bool {
+  claim if result { keeps_rules(choices.job, patches, reported) }
+
+  job = choices.job
+  var damage = marked_damage(job)
+  for step, patch in patches {
+    invariant shows_damage(damage, job, patches[..step])
+    invariant copies_only_clean(job, patches[..step])
+    invariant every done in patches[..step] { follows_choices(job, done) }
+
+    if not patch.fits(job.width, job.height) { return false }
+    if not is_clean(damage, patch.source()) or not is_chosen(choices, patch) { return false }
+    prove every y in patch.from.y..patch.from.y + patch.area.height {
+      every x in patch.from.x..patch.from.x + patch.area.width {
+        damage.rows[y][x] == is_damaged(job, patches[..step], x, y)
+      }
+    }
+
+    proof one_more_step(job, patches, step)
+    damage.fill(patch.area, false)
+  }
+
+  for y in 0..job.height {
+    invariant every row in 0..y {
+      every x in 0..job.width { is_accounted_for(job, patches, reported, x, row) }
+    }
+
+    for x in 0..job.width {
+      invariant every column in 0..x { is_accounted_for(job, patches, reported, column, y) }
+
+      if not is_settled(choices, damage, reported, Point { x, y }, proof_only(patches)) {
+        return false
+      }
+    }
+  }
+
+  true
+}
+
+proof fn one_more_step(job: Job, patches: [Patch], step: Int) {
+  require 0 <= step < patches.size, copies_only_clean(job, patches[..step])
+  require patches[step].fits(job.width, job.height),
+    has_clean_source(job, patches[..step], patches[step])
+  claim copies_only_clean(job, patches[..step + 1])
+
+  prove every earlier in 0..=step { patches[..step + 1][..earlier] == patches[..earlier] }
+  prove every earlier in 0..step { patches[..step][..earlier] == patches[..earlier] }
+}
+
+spec fn shows_damage(damage: Grid<Bool>, job: Job, done: [Patch]) -> Bool {
+  damage.width == job.width and damage.height == job.height and every y in 0..job.height {
+    every x in 0..job.width { damage.rows[y][x] == is_damaged(job, done, x, y) }
+  }
+}
+
+fn marked_damage(job: Job) -> Grid<Bool> {
+  claim shows_damage(result, job, [])
+
+  var damage = Grid.filled(job.width, job.height, false)
+  areas = job.repairs.map(repair => repair.patch.area) + job.scratches
+  for index, area in areas {
+    invariant damage.width == job.width, damage.height == job.height
+    invariant every y in 0..job.height {
+      every x in 0..job.width {
+        damage.rows[y][x] == any done in areas[..index] { done.covers(x, y) }
+      }
+    }
+
+    damage.fill(area, true)
+  }
+
+  damage
+}
+
+fn is_clean(damage: Grid<Bool>, area: Rectangle) -> Bool {
+  every y in area.y..area.bottom() {
+    every x in area.x..area.right() { not damage.rows[y][x] }
+  }
+}
+
+fn is_chosen(choices: Choices, patch: Patch) -> Bool {
+  require patch.fits(choices.job.width, choices.job.height)
+  claim if result { follows_choices(choices.job, patch) }
+
+  every y in patch.area.y..patch.area.bottom() {
+    every x in patch.area.x..patch.area.right() {
+      choices.winners.rows[y][x] is some(winner)
+        and has_same_shift(patch, choices.job.repairs[winner].patch)
+    }
+  }
+}
+
+fn has_same_shift(first: Patch, second: Patch) -> Bool {
+  first.from.x - first.area.x == second.from.x - second.area.x
+    and first.from.y - first.area.y == second.from.y - second.area.y
+}
+
+// Whether a pixel needs nothing more, or has been reported and has no clean source.
+fn is_settled(
+  choices: Choices,
+  damage: Grid<Bool>,
+  reported: Set<Size>,
+  point: Point,
+  patches: ProofOnly<[Patch]>,
+) -> Bool {
+  proved require shows_damage(damage, choices.job, patches)
+  claim if result {
+    is_accounted_for(choices.job, patches, reported, point.x, point.y)
+  }
+
+  if not damage.at(point) { return true }
+  winner = choices.winners.at(point) else return true
+  repair = choices.job.repairs[winner]
+  reported.has(repair.line) and damage.at(repair.patch.source_of(point))
+}

@@ -1,0 +1,40 @@
+import ./helpers { patch }
+import ./jobs
+
+// The first repair borrows from the second, and the third takes one of the first's pixels.
+const list = "repair 0,0 3x1 from 4,0\nrepair 4,0 2x1 from 8,0\nrepair 2,0 1x1 from 9,0"
+
+const first = patch(0, 0, 2, 1, from: (4, 0))
+const second = patch(4, 0, 2, 1, from: (8, 0))
+const third = patch(2, 0, 1, 1, from: (9, 0))
+
+fn passes(repairs: Str, patches: [Patch], reported: [Size] = []) -> Bool {
+  audit(Choices(jobs.parse(repairs, 10, 1)), patches, Set.of(reported))
+}
+
+test "the audit passes any order that keeps the rules" {
+  expect passes(list, [second, first, third])
+  expect passes(list, [third, second, first])
+}
+
+test "it refuses a patch that copies damage" {
+  expect not passes(list, [first, second, third])
+  expect not passes("{list}\nscratch 8,0 1x1", [second, first, third])
+  expect not passes("repair 1,0 2x1 from 0,0", [patch(1, 0, 2, 1, from: (0, 0))])
+}
+
+test "it refuses a patch outside the repair areas or the photo" {
+  expect not passes(list, [second, first, third, patch(each(3, 10), 0, 1, 1, from: (9, 0))])
+}
+
+test "it refuses an earlier choice in place of a later one" {
+  expect not passes(list, [second, third, patch(0, 0, 3, 1, from: (4, 0))])
+}
+
+test "it lets a pixel be left only if it's reported, and has no clean source" {
+  scratched = "{list}\nscratch 8,0 1x1"
+  partial = [patch(5, 0, 1, 1, from: (9, 0)), patch(1, 0, 1, 1, from: (5, 0)), third]
+  expect passes(scratched, partial, reported: [1, 2])
+  expect not passes(scratched, partial, reported: [each(1, 2)])
+  expect not passes(list, [second, third], reported: [1])
+}
