@@ -1,0 +1,79 @@
+// What the rules mean for the finished photo. They're about single steps, and these proofs show
+// that keeping them rules out the harm that a restorer would see.
+import ./choices { is_last_choice, is_requested }
+import ./geometry { Patch }
+import ./jobs { Job }
+import ./rules { copies_only_clean, follows_choices, is_damaged, is_marked, is_patched }
+
+// Which pixel of the first photo is shown at x,y once these patches are applied in turn.
+spec fn origin(patches: [Patch], x: Int, y: Int) -> (Int, Int) {
+  Patch { area, from } = patches.last() else return (x, y)
+  earlier = patches[..patches.size - 1]
+  if area.covers(x, y) {
+    origin(earlier, x - area.x + from.x, y - area.y + from.y)
+  } else {
+    origin(earlier, x, y)
+  }
+}
+
+pub proof fn nothing_else_changes(job: Job, patches: [Patch], x: Int, y: Int) {
+  require every patch in patches { follows_choices(job, patch) }
+  require not is_requested(job.repairs, x, y)
+  claim origin(patches, x, y) == (x, y)
+
+  if patches.size > 0 { nothing_else_changes(job, patches[..patches.size - 1], x, y) }
+}
+
+// However many times it was copied on the way, a repaired pixel's gray never came from damage.
+pub proof fn no_scratch_spreads(job: Job, patches: [Patch], x: Int, y: Int) {
+  require copies_only_clean(job, patches), not is_damaged(job, patches, x, y)
+  claim not is_marked(job, origin(patches, x, y).0, origin(patches, x, y).1)
+
+  if patches.last() is some(Patch { area, from }) {
+    earlier = patches[..patches.size - 1]
+    without_last(job, patches)
+    if area.covers(x, y) {
+      no_scratch_spreads(job, earlier, x - area.x + from.x, y - area.y + from.y)
+    } else {
+      no_scratch_spreads(job, earlier, x, y)
+    }
+  }
+}
+
+// A repaired pixel ends up the same as the source that the last repair over it names.
+pub proof fn last_choice_shows(job: Job, patches: [Patch], index: Int, x: Int, y: Int) {
+  require copies_only_clean(job, patches), every patch in patches { follows_choices(job, patch) }
+  require is_last_choice(job.repairs, index, x, y), is_patched(patches, x, y)
+
+  (area, from) = (job.repairs[index].patch.area, job.repairs[index].patch.from)
+  source_x = x - area.x + from.x
+  source_y = y - area.y + from.y
+  claim origin(patches, x, y) == origin(patches, source_x, source_y)
+  claim not is_damaged(job, patches, source_x, source_y)
+
+  earlier = patches[..patches.size - 1]
+  last = patches[patches.size - 1]
+  without_last(job, patches)
+  if is_patched(earlier, x, y) { last_choice_shows(job, earlier, index, x, y) }
+  prove not is_damaged(job, earlier, source_x, source_y)
+
+  // If the last patch writes the source again, it writes what was already there.
+  if last.area.covers(source_x, source_y) {
+    prove every lender in 0..job.repairs.size {
+      if is_last_choice(job.repairs, lender, source_x, source_y) {
+        origin(patches, source_x, source_y) == origin(earlier, source_x, source_y)
+      }
+    } by {
+      if is_last_choice(job.repairs, lender, source_x, source_y) {
+        last_choice_shows(job, earlier, lender, source_x, source_y)
+      }
+    }
+  }
+}
+
+proof fn without_last(job: Job, patches: [Patch]) {
+  require patches.size > 0, copies_only_clean(job, patches)
+  claim copies_only_clean(job, patches[..patches.size - 1])
+
+  prove every step in 0..patches.size { patches[..patches.size - 1][..step] == patches[..step] }
+}
