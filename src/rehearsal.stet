@@ -1,0 +1,40 @@
+// Tries a recipe with the old replay before it's saved.
+import ./choices { Choices }
+import ./geometry { Point }
+import ./legacy { Legacy }
+
+// Whether the old replay gives each repairable pixel its source's gray, and changes no other.
+//
+// Many of a photo's pixels are the same gray, which could hide a wrong copy. So this also numbers
+// the pixels, and replays a picture for each byte of those numbers. Between them, the pictures show
+// exactly where every pixel came from.
+pub fn passes(recipe: [u8], photo: [u8], choices: Choices, repairable: [Point]) -> Bool {
+  require photo.size == choices.job.width * choices.job.height
+
+  if not replays_as_traced(recipe, copy photo, choices, repairable) { return false }
+  var shift = 0
+  while photo.size > 1 << shift {
+    picture = List.filled_by(photo.size, number => u8.wrap(number >> shift))
+    if not replays_as_traced(recipe, picture, choices, repairable) { return false }
+    shift += 8
+  }
+
+  true
+}
+
+fn replays_as_traced(
+  recipe: [u8],
+  take picture: List<u8>,
+  choices: Choices,
+  repairable: [Point],
+) -> Bool {
+  width = choices.job.width
+  var expected = copy picture
+  for point in repairable {
+    source = choices.source_of(point)
+    expected[point.y * width + point.x] = expected[source.y * width + source.x]
+  }
+
+  Legacy.replay(recipe, width, choices.job.height, edit picture) catch _ { return false }
+  picture == expected
+}
