@@ -15,6 +15,7 @@ pub Point is Shown {
   fn text(self) -> Text { "{@x},{@y}" }
 }
 
+pub fn Rectangle.corner(self) -> Point { Point { x: @x, y: @y } }
 pub fn Rectangle.right(self) -> Int { @x + @width }
 pub fn Rectangle.bottom(self) -> Int { @y + @height }
 

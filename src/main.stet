@@ -1,19 +1,30 @@
+// patch-order write PHOTO REPAIRS --out FILE [--steps]
 // patch-order replay PHOTO RECIPE --out FILE
 import cli
 import io
 import system
+import ./jobs { Job }
 import ./legacy { Legacy }
+import ./messages
 import ./pgm { Photo }
+import ./planning
 
 // Orders and divides a photo's repairs so that none of them copies a scratch.
 type Command =
+  | write(photo: cli.File, repairs: cli.File, Write)   // turn a repair list into a recipe
   | replay(photo: cli.File, recipe: cli.File, Replay)  // apply a recipe with the old replay
+
+data Write {
+  out: cli.File,  // where to save the recipe
+  steps: Bool,    // list the recipe's patches
+}
 
 data Replay {
   out: cli.File,  // where to save the repaired photo
 }
 
 Command is cli.Cli
+Write is cli.Cli { out as "-o --out FILE" }
 Replay is cli.Cli { out as "-o --out FILE" }
 
 // A file that the command can't use, and why.
@@ -27,6 +38,12 @@ fn read_photo(file: cli.File) -> Photo {
   }
 }
 
+fn read_job(file: cli.File, photo: Photo) -> Job {
+  jobs.parse(io.read(file.path()), photo.width, photo.height) catch jobs.BadLine(bad) {
+    fail bad_file(file, "line {bad.line}: {bad.mistake.message}")
+  }
+}
+
 fn save(out: cli.File, contents: [u8], inputs: [cli.File]) {
   for input in inputs {
     if io.is_same_file(out.path(), input.path()) {
@@ -35,6 +52,26 @@ fn save(out: cli.File, contents: [u8], inputs: [cli.File]) {
   }
 
   io.save(out.path(), contents)
+}
+
+// Returns 1 if any repair is unfinished. The recipe then has all that could be repaired.
+fn write(photo_file: cli.File, repairs_file: cli.File, options: Write) -> u8 {
+  // What's saved is a checked recipe for the list that was read.
+  claim before io.save(_, contents, _) {
+    any read_job(_, _) returned job {
+      any planning.plan(_, _) returned plan { contents == plan.recipe and plan.is_right_for(job) }
+    }
+  }
+
+  photo = read_photo(photo_file)
+  plan = planning.plan(read_job(repairs_file, photo), photo.pixels)
+  save(options.out, plan.recipe, inputs: [photo_file, repairs_file])
+  for repair in plan.unfinished { io.print_error(messages.describe_unfinished(repair)) }
+  if options.steps {
+    for step in plan.steps { Console.print(messages.describe_step(step)) }
+  }
+
+  if plan.unfinished.is_empty() { 0 } else { 1 }
 }
 
 fn replay(photo_file: cli.File, recipe_file: cli.File, options: Replay) -> u8 {
@@ -50,6 +87,7 @@ fn replay(photo_file: cli.File, recipe_file: cli.File, options: Replay) -> u8 {
 
 fn run(command: Command) -> u8 {
   match command {
+    :write(photo, repairs, options) => write(photo, repairs, options)
     :replay(photo, recipe, options) => replay(photo, recipe, options)
   }
 }

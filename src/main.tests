@@ -1,5 +1,5 @@
 // These tests run the real main, and the real C code, on a simulated machine.
-import server/scenarios { CommandResult, read_file, run_command, write_file }
+import server/scenarios { CommandResult, check_all_or_nothing, read_file, run_command, write_file }
 import ./helpers { patch }
 
 // The 0s are scratches.
@@ -44,5 +44,73 @@ test "replay doesn't overwrite its inputs" with scenarios {
     }
 
     expect read_file("photo") == scratched
+  })
+}
+
+test "write puts the same repairs in an order that spreads nothing" with scenarios {
+  with_photo(() => {
+    write_file("list", "repair 0,0 2x1 from 2,0\nrepair 2,0 2x1 from 4,0\n")
+    expect run_command("write photo list -o recipe") == CommandResult {}
+    expect run_command("write photo list -o recipe --steps")
+      == CommandResult { stdout: "line 2: 2,0 2x1 from 4,0\nline 1: 0,0 2x1 from 2,0\n" }
+    expect run_command("replay photo recipe -o fixed") == CommandResult {}
+    expect read_file("fixed") == "P2\n6 1\n9\n5 6 5 6 5 6\n"
+  })
+}
+
+test "write names the unfinished repairs, and saves what can be done" with scenarios {
+  with_photo(() => {
+    write_file("list", "repair 0,0 1x1 from 1,0\nrepair 1,0 2x1 from 3,0\nscratch 3,0 1x1\n")
+    expect run_command("write photo list -o recipe") == CommandResult {
+      exit_code: 1,
+      stderr: "line 1 is waiting: it borrows from what line 2 can't repair (1 pixel left)\n"
+        + "line 2 needs a different source: it would copy the scratch at 3,0 (1 pixel left)\n",
+    }
+
+    expect run_command("replay photo recipe -o fixed") == CommandResult {}
+    expect read_file("fixed") == "P2\n6 1\n9\n0 0 5 0 5 6\n"
+  })
+}
+
+test "a recipe in which nothing could be repaired changes nothing" with scenarios {
+  with_photo(() => {
+    write_file("list", "repair 1,0 3x1 from 1,0")
+    expect run_command("write photo list -o recipe --steps") == CommandResult {
+      exit_code: 1,
+      stderr: "line 1 needs a different source: the sources of 1,0 go round in a circle (3 pixels left)\n",
+    }
+
+    expect run_command("replay photo recipe -o fixed") == CommandResult {}
+    expect read_file("fixed") == scratched
+  })
+}
+
+test "a mistake in the list leaves the last recipe as it was" with scenarios {
+  with_photo(() => {
+    write_file("recipe", "the last one")
+    write_file("list", "repair 0,0 1x1 from 5,0\nrepair 1,0 2x1 from 5,0\n")
+    expect run_command("write photo list -o recipe")
+      == refused("list: line 2: the source isn't inside the photo")
+    expect read_file("recipe") == "the last one"
+  })
+}
+
+test "write doesn't overwrite its inputs" with scenarios {
+  with_photo(() => {
+    write_file("list", "# to do")
+    for out in ["photo", "list"] {
+      expect run_command("write photo list -o {out}")
+        == refused("{out}: the output would overwrite an input")
+    }
+
+    expect read_file("photo") == scratched and read_file("list") == "# to do"
+  })
+}
+
+test "whatever fails, the recipe is the old one or the new one" with scenarios {
+  with_photo(() => {
+    write_file("recipe", Legacy.save(6, 1, []))
+    write_file("list", "repair 0,0 4x1 from 2,0")
+    check_all_or_nothing("write photo list -o recipe")
   })
 }

@@ -1,0 +1,18 @@
+// What the restorer is told about a recipe.
+import ./ordering { Step }
+import ./tracing { Unfinished }
+
+pub fn describe_step(step: Step) -> Text {
+  area = step.patch.area
+  "line {step.line}: {area.corner()} {area.width}x{area.height} from {step.patch.from}"
+}
+
+pub fn describe_unfinished(repair: Unfinished) -> Text {
+  reason = match repair.cause {
+    :scratch(point) => "needs a different source: it would copy the scratch at {point}"
+    :circle(point) => "needs a different source: the sources of {point} go round in a circle"
+    :waiting(line) => "is waiting: it borrows from what line {line} can't repair"
+  }
+
+  "line {repair.line} {reason} ({repair.pixels_left.with_noun("pixel")} left)"
+}

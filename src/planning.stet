@@ -1,0 +1,38 @@
+// Turns a job into a recipe that has passed the audit and the old replay.
+import ./choices { Choices }
+import ./jobs { Job }
+import ./ordering { Step }
+import ./recipe
+import ./rehearsal
+import ./rules
+import ./tracing { Unfinished }
+
+pub data Plan { recipe: List<u8>, steps: List<Step>, unfinished: List<Unfinished> }
+
+// Whether a plan's recipe has just its steps, and they keep the rules for this job.
+pub spec fn Plan.is_right_for(self, job: Job) -> Bool {
+  patches = @steps.map(step => step.patch)
+  recipe.has_patches(@recipe, patches)
+    and rules.keeps_rules(job, patches, Set.of(@unfinished.map(repair => repair.line)))
+}
+
+// No job should fail either check, so a failure is a bug, and panics before anything is saved.
+pub fn plan(job: Job, photo: [u8]) -> Plan {
+  claim result.is_right_for(job)
+  claim rehearsal.passes(recipe: result.recipe, photo: photo) returned true
+
+  choices = Choices(job)
+  traced = tracing.trace(choices)
+  steps = ordering.order(choices, traced.repairable)
+  patches = steps.map(step => step.patch)
+  if not rules.audit(choices, patches, Set.of(traced.unfinished.map(repair => repair.line))) {
+    panic("the ordered patches break a rule")
+  }
+
+  bytes = recipe.encode(job.width, job.height, patches)
+  if not rehearsal.passes(bytes, photo, choices, traced.repairable) {
+    panic("the old replay doesn't give the photo that was asked for")
+  }
+
+  Plan { recipe: bytes, steps, unfinished: traced.unfinished }
+}
