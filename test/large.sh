@@ -1,0 +1,33 @@
+#!/bin/sh
+# Runs the built program, $PROGRAM, on a full-size scan, and on the longest sides that a recipe has.
+set -eu
+
+# Prints a photo that's all white, apart from its first $3 pixels, which are black scratches.
+photo() {
+  printf 'P5\n%d %d\n255\n' "$1" "$2"
+  head -c "$3" /dev/zero
+  head -c $(($1 * $2 - $3)) /dev/zero | tr '\0' '\377'
+}
+
+# Checks that the repairs in the file `list` leave no scratch in such a photo.
+expect_repaired() {
+  photo "$1" "$2" "$3" > scratched.pgm
+  "$PROGRAM" write scratched.pgm list -o recipe
+  "$PROGRAM" replay scratched.pgm recipe -o repaired.pgm
+  photo "$1" "$2" 0 | cmp - repaired.pgm
+}
+
+# 57,600 overlapping repairs cover 23 million pixels. Each borrows from others further down, so the
+# list is in the worst order.
+awk 'BEGIN {
+  for (y = 0; y < 3840; y += 20)
+    for (x = 0; x < 6000; x += 20)
+      printf "repair %d,%d %dx23 from %d,%d\n", x, y, x < 5980 ? 23 : 20, (x * 7) % 5970, y + 31
+}' > list
+expect_repaired 6000 4000 $((6000 * 3840))
+
+# Each of these is a single chain of 65,534 copies.
+echo 'repair 0,0 65534x1 from 1,0' > list
+expect_repaired 65535 1 65534
+echo 'repair 0,0 1x65534 from 0,1' > list
+expect_repaired 1 65535 65534
