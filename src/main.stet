@@ -63,6 +63,8 @@ fn write(photo_file: cli.File, repairs_file: cli.File, options: Write) -> u8 {
     }
   }
 
+  claim never uses files except [files.read, io.save]
+
   photo = read_photo(photo_file)
   plan = planning.plan(read_job(repairs_file, photo), photo.pixels)
   save(options.out, plan.recipe, inputs: [photo_file, repairs_file])
