@@ -22,3 +22,15 @@
   earlier repair doesn't show through.
 - A repair that later ones cover completely writes nothing, and isn't reported.
 - A scratch that no repair covers and none borrows from stays in the photo, and isn't reported.
+- Each pixel is written once, so an earlier repair is trimmed around a later one, and a scratch
+  under the source of the trimmed part doesn't matter.
+- Apart from trimming and pixels that are left, a repair is divided only if it borrows from itself,
+  directly or through other repairs. If no repair borrows from another, they keep the list's order.
+- A repair that overlaps its own source is filled in strips from the clean end, so that strip
+  repeats across it.
+- An area or a source that isn't inside the photo is a mistake in the list. The first mistake is
+  reported with its line, and nothing is saved.
+- An unfinished repair is reported once, with one cause. A scratch or a circle is given in
+  preference to waiting.
+- `replay` applies any recipe as it stands, with no check for damage. It saves a binary or a plain
+  photo to match its input, without the comments.

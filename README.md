@@ -1,3 +1,58 @@
 # Photo Patch Order Writer
 
-Orders and divides a photo's repairs so that none of them copies a scratch. See SPEC.md.
+A restorer hides scratches by copying clean rectangles over them. If one repair borrows from an area
+that another hasn't mended yet, the scratch is copied too. `patch-order` takes a photo and a list of
+repairs, reorders and divides them so that this can't happen, and saves them as a recipe for the old
+C replay in legacy/. It names the repairs that need a different source.
+
+## Running it
+Build it with `stet build`, which needs a C compiler. That writes tmp/main, and the folder
+tmp/main.foreign that has to stay beside it.
+
+    $ cat example/repairs.txt
+    repair 1,0 2x2 from 4,0   # half of this source is under the next repair
+    repair 5,0 2x2 from 7,0
+    repair 0,2 1x1 from 3,2   # this source is scratched
+    scratch 3,2 1x1
+    $ tmp/main write example/photo.pgm example/repairs.txt -o tmp/photo.recipe --steps
+    line 3 needs a different source: it would copy the scratch at 3,2 (1 pixel left)
+    line 2: 5,0 2x2 from 7,0
+    line 1: 1,0 2x2 from 4,0
+    $ tmp/main replay example/photo.pgm tmp/photo.recipe -o tmp/repaired.pgm
+
+- `repair X,Y WxH from X,Y` covers an area with the one of the same size at the second position.
+  Positions are top left pixels, and the photo's is 0,0. The area counts as damaged until it's
+  repaired, so a repair gets what its source looks like in the *finished* photo.
+- `scratch X,Y WxH` marks other damage, which mustn't be copied. The program doesn't look for
+  scratches itself.
+- A repair *needs a different source* if it would copy a scratch that nothing repairs, or if its
+  sources go round in a circle. One that borrows from those pixels is *waiting*. Either way, only
+  the pixels with no clean source are left out of the recipe.
+- The exit code is 0 if every repair is complete, 1 if the recipe was saved with some unfinished,
+  and 2 if a file or an argument couldn't be used.
+
+Photos are 8-bit PGM files, binary or plain, of up to 65,535 pixels a side. legacy/recipe.h has the
+recipe format. A 24-megapixel scan with 10,000 repairs takes about 2 seconds and 450 MB. Allow 10 to
+30 bytes of memory for each pixel, and about 110 more for each patch.
+
+## What's proved
+The code that orders the repairs isn't proved. Its patches are **checked on every run** by an audit,
+and if they fail, the program panics and saves nothing. It's proved that `write` saves just the
+patches that passed, in their order, and that patches which pass keep these rules:
+
+- No patch copies a pixel that's still marked as damaged at that step. So no repaired pixel's gray
+  came from a marked pixel, however often it was copied on the way.
+- No pixel outside the repair areas changes.
+- A repaired pixel ends up the same as the source named by the last repair that covers it.
+- A requested pixel is left out only if its source is still damaged after the last patch, and its
+  repair is in the list of unfinished ones.
+
+Those proofs are about what copying a rectangle means, and not about the C code. So every recipe is
+also **checked by the old replay** before it's saved, on the photo and on pictures that show where
+each pixel came from.
+
+## What's only tested
+That the ordering passes both checks, and gives the same photo as a slow model on thousands of
+random lists. Reading the list and the photo, the C module, the recipe's header (with the rest, it
+matches the old writer's bytes), the messages with their causes and counts, and that inputs are
+never overwritten. A recipe isn't always the shortest one possible.
