@@ -87,13 +87,8 @@ pub fn audit(choices: Choices, patches: [Patch], reported: Set<Size>) -> Bool {
     invariant every done in patches[..step] { follows_choices(job, done) }
 
     if not patch.fits(job.width, job.height) { return false }
-    if not is_clean(damage, patch.source()) or not is_chosen(choices, patch) { return false }
-    prove every y in patch.from.y..patch.from.y + patch.area.height {
-      every x in patch.from.x..patch.from.x + patch.area.width {
-        damage.rows[y][x] == is_damaged(job, patches[..step], x, y)
-      }
-    }
-
+    if not can_copy(job, damage, patch, proof_only(patches[..step])) { return false }
+    if not is_chosen(choices, patch) { return false }
     proof one_more_step(job, patches, step)
     damage.fill(patch.area, false)
   }
@@ -150,10 +145,25 @@ fn marked_damage(job: Job) -> Grid<Bool> {
   damage
 }
 
-fn is_clean(damage: Grid<Bool>, area: Rectangle) -> Bool {
-  every y in area.y..area.bottom() {
-    every x in area.x..area.right() { not damage.rows[y][x] }
+fn can_copy(job: Job, damage: Grid<Bool>, patch: Patch, done: ProofOnly<[Patch]>) -> Bool {
+  require patch.fits(job.width, job.height)
+  proved require shows_damage(damage, job, done)
+  claim if result { has_clean_source(job, done, patch) }
+
+  source = patch.source()
+  for y in source.y..source.bottom() {
+    invariant every row in source.y..y {
+      every x in source.x..source.right() { not is_damaged(job, done, x, row) }
+    }
+
+    for x in source.x..source.right() {
+      invariant every column in source.x..x { not is_damaged(job, done, column, y) }
+
+      if damage.rows[y][x] { return false }
+    }
   }
+
+  true
 }
 
 fn is_chosen(choices: Choices, patch: Patch) -> Bool {
