@@ -33,14 +33,7 @@ pub fn Choices.new(take job: Job) -> Choices {
   claim result.job == old job
 
   var winners = Grid<u32?>.filled(job.width, job.height, none)
-  for index, repair in job.repairs {
-    invariant winners.width == job.width, winners.height == job.height
-    invariant every y in 0..job.height {
-      every x in 0..job.width { is_winner(job.repairs[..index], winners.rows[y][x], x, y) }
-    }
-
-    winners.fill(repair.patch.area, u32(index))
-  }
+  for index, repair in job.repairs { winners.fill(repair.patch.area, u32(index)) }
 
   Choices { job, winners }
 }

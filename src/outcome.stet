@@ -31,7 +31,6 @@ pub proof fn no_scratch_spreads(job: Job, patches: [Patch], x: Int, y: Int) {
 
   if patches.last() is some(Patch { area, from }) {
     earlier = patches[..patches.size - 1]
-    without_last(job, patches)
     if area.covers(x, y) {
       no_scratch_spreads(job, earlier, x - area.x + from.x, y - area.y + from.y)
     } else {
@@ -53,9 +52,7 @@ pub proof fn last_choice_shows(job: Job, patches: [Patch], index: Int, x: Int, y
 
   earlier = patches[..patches.size - 1]
   last = patches[patches.size - 1]
-  without_last(job, patches)
   if is_patched(earlier, x, y) { last_choice_shows(job, earlier, index, x, y) }
-  prove not is_damaged(job, earlier, source_x, source_y)
 
   // If the last patch writes the source again, it writes what was already there.
   if last.area.covers(source_x, source_y) {
@@ -69,11 +66,4 @@ pub proof fn last_choice_shows(job: Job, patches: [Patch], index: Int, x: Int, y
       }
     }
   }
-}
-
-proof fn without_last(job: Job, patches: [Patch]) {
-  require patches.size > 0, copies_only_clean(job, patches)
-  claim copies_only_clean(job, patches[..patches.size - 1])
-
-  prove every step in 0..patches.size { patches[..patches.size - 1][..step] == patches[..step] }
 }

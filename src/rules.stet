@@ -82,9 +82,10 @@ pub fn audit(choices: Choices, patches: [Patch], reported: Set<Size>) -> Bool {
   job = choices.job
   var damage = marked_damage(job)
   for step, patch in patches {
-    invariant shows_damage(damage, job, patches[..step])
-    invariant copies_only_clean(job, patches[..step])
-    invariant every done in patches[..step] { follows_choices(job, done) }
+    // The map shows the damage that's left, and the patches so far have kept the rules.
+    invariant shows_damage(damage, job, patches[..step]),
+      copies_only_clean(job, patches[..step]),
+      every done in patches[..step] { follows_choices(job, done) }
 
     if not patch.fits(job.width, job.height) { return false }
     if not can_copy(job, damage, patch, proof_only(patches[..step])) { return false }
@@ -115,9 +116,6 @@ proof fn one_more_step(job: Job, patches: [Patch], step: Int) {
   require patches[step].fits(job.width, job.height),
     has_clean_source(job, patches[..step], patches[step])
   claim copies_only_clean(job, patches[..step + 1])
-
-  prove every earlier in 0..=step { patches[..step + 1][..earlier] == patches[..earlier] }
-  prove every earlier in 0..step { patches[..step][..earlier] == patches[..earlier] }
 }
 
 spec fn shows_damage(damage: Grid<Bool>, job: Job, done: [Patch]) -> Bool {
@@ -132,7 +130,6 @@ fn marked_damage(job: Job) -> Grid<Bool> {
   var damage = Grid.filled(job.width, job.height, false)
   areas = job.repairs.map(repair => repair.patch.area) + job.scratches
   for index, area in areas {
-    invariant damage.width == job.width, damage.height == job.height
     invariant every y in 0..job.height {
       every x in 0..job.width {
         damage.rows[y][x] == any done in areas[..index] { done.covers(x, y) }
@@ -152,13 +149,7 @@ fn can_copy(job: Job, damage: Grid<Bool>, patch: Patch, done: ProofOnly<[Patch]>
 
   source = patch.source()
   for y in source.y..source.bottom() {
-    invariant every row in source.y..y {
-      every x in source.x..source.right() { not is_damaged(job, done, x, row) }
-    }
-
     for x in source.x..source.right() {
-      invariant every column in source.x..x { not is_damaged(job, done, column, y) }
-
       if damage.rows[y][x] { return false }
     }
   }
