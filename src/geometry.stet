@@ -20,7 +20,13 @@ pub fn Rectangle.right(self) -> Int { @x + @width }
 pub fn Rectangle.bottom(self) -> Int { @y + @height }
 
 pub fn Rectangle.fits(self, width: Length, height: Length) -> Bool {
+  claim result == @is_inside(width, height)
+
   @right() <= width and @bottom() <= height
+}
+
+pub spec fn Rectangle.is_inside(self, width: Int, height: Int) -> Bool {
+  @x + @width <= width and @y + @height <= height
 }
 
 pub spec fn Rectangle.covers(self, x: Int, y: Int) -> Bool {
@@ -35,5 +41,13 @@ pub fn Patch.source_of(self, point: Point) -> Point {
 pub fn Patch.source(self) -> Rectangle { Rectangle { ..@area, x: @from.x, y: @from.y } }
 
 pub fn Patch.fits(self, width: Length, height: Length) -> Bool {
+  claim result == @is_inside(width, height)
+
   @area.fits(width, height) and @source().fits(width, height)
+}
+
+pub spec fn Patch.is_inside(self, width: Int, height: Int) -> Bool {
+  @area.is_inside(width, height)
+    and @from.x + @area.width <= width
+    and @from.y + @area.height <= height
 }

@@ -3,6 +3,10 @@
 //     repair 10,20 8x3 from 10,30   # cover this area with the one of the same size at 10,30
 //     scratch 40,5 1x60             # this is damaged too, so don't copy it
 import ./geometry { Coordinate, Length, Patch, Point, Rectangle }
+import ./list_format {
+  invents_nothing, is_read_from, is_valid, lines_of, loses_nothing, says_area, says_nothing,
+  says_pair, says_repair, says_scratch,
+}
 
 // `line` is where the list asks for it, which is how messages name it.
 pub data Repair { patch: Patch, line: Size }
@@ -29,8 +33,30 @@ const byte_order_mark = "\u{feff}"
 
 // Reads a repair list for a photo of this size.
 pub fn parse(list: [u8], width: Length, height: Length) -> Job {
+  // The job is just what the list says.
+  claim if succeeds {
+    is_read_from(result, list) and result.width == width and result.height == height
+  }
+
+  // A list is refused only if it has a mistake, and then for its first one.
+  spec lines = lines_of(list)
+  claim if succeeds {
+    every text in lines { is_valid(text, width, height) }
+  }
+
+  claim if fails BadLine { line: bad, .. } {
+    1 <= bad <= lines.size
+      and not is_valid(lines[bad - 1], width, height)
+      and every text in lines[..bad - 1] { is_valid(text, width, height) }
+  }
+
   var repairs = List<Repair>(), scratches = List<Rectangle>(), line = 0
   for text in (list.strip_prefix(byte_order_mark) else list).split('\n') {
+    invariant 0 <= line <= lines.size, _rest.remaining() == lines[line..]
+    invariant every done in lines[..line] { is_valid(done, width, height) }
+    invariant loses_nothing(repairs, scratches, lines[..line])
+    invariant invents_nothing(repairs, scratches, lines[..line])
+
     line += 1
     entry = parse_entry(text, width, height) catch mistake { fail BadLine { line, mistake } }
     match entry {
@@ -44,8 +70,17 @@ pub fn parse(list: [u8], width: Length, height: Length) -> Job {
 }
 
 fn parse_entry(text: [u8], width: Length, height: Length) -> Entry {
+  claim succeeds == is_valid(text, width, height)
+  claim if succeeds {
+    match result {
+      :blank => says_nothing(text)
+      :repair(patch) => says_repair(text, patch)
+      :scratch(area) => says_scratch(text, area)
+    }
+  }
+
   (uncommented, _) = text.cut('#')
-  match uncommented.utf8_lossy().words().list() {
+  match uncommented.words().list() {
     [] => :blank
     ["scratch", corner, size] => :scratch(parse_area(corner, size, width, height))
     ["repair", corner, size, "from", source] => {
@@ -58,7 +93,7 @@ fn parse_entry(text: [u8], width: Length, height: Length) -> Entry {
   }
 }
 
-fn parse_area(corner: Str, size: Str, width: Length, height: Length) -> Rectangle {
+fn parse_area(corner: [u8], size: [u8], width: Length, height: Length) -> Rectangle {
   Point { x, y } = parse_point(corner, outside: :area_outside)
   (across, down) = parse_pair(size, 'x') else fail Mistake.bad_size
   if across == 0 or down == 0 { fail Mistake.empty_area }
@@ -66,12 +101,12 @@ fn parse_area(corner: Str, size: Str, width: Length, height: Length) -> Rectangl
   Rectangle { x, y, width: across, height: down }
 }
 
-fn parse_point(text: Str, outside: Mistake) -> Point {
+fn parse_point(text: [u8], outside: Mistake) -> Point {
   (x, y) = parse_pair(text, ',') else fail Mistake.bad_point
   Point { x: Coordinate.of(x) else fail outside, y: Coordinate.of(y) else fail outside }
 }
 
-fn parse_pair(text: Str, separator: Ascii) -> (Int, Int)? {
+fn parse_pair(text: [u8], separator: u8) -> (Int, Int)? {
   (first, second) = text.cut(separator)
   (try first.parse_digits(10), try (try second).parse_digits(10))
 }

@@ -1,4 +1,5 @@
 import ./helpers { patch }
+import ./model
 
 test "a list has repairs, scratches, comments and blank lines" {
   list = "\u{feff}# The collar\r\n\r\nrepair 1,2 3x4 from 7,0 # lace\r\n\tscratch  0,5 10x1"
@@ -8,6 +9,18 @@ test "a list has repairs, scratches, comments and blank lines" {
     repairs: [Repair { patch: patch(1, 2, 3, 4, from: (7, 0)), line: 3 }],
     scratches: [Rectangle { x: 0, y: 5, width: 10, height: 1 }],
   }
+}
+
+test "every scratch is kept, wherever it comes among the repairs" {
+  list = "scratch 0,0 1x1\nrepair 1,0 1x1 from 2,0\nscratch 3,0 2x1\nrepair 1,0 1x1 from 2,0"
+  job = parse(list, 10, 1)
+  expect job.scratches.map(scratch => scratch.x) == [0, 3]
+  expect job.repairs.map(repair => repair.line) == [2, 4]
+}
+
+test "a job reads back from its list" (seed: u64) {
+  job = model.random_job(seed)
+  expect parse(model.list_for(job), job.width, job.height) == job
 }
 
 test "an empty list asks for nothing" { expect parse("", 1, 1).repairs == [] }
@@ -38,4 +51,11 @@ test "a mistake is reported with its line" {
   (text, expected) = cases[each(0..cases.size)]
   expect parse("# first\n{text}\n", 10, 6) fails BadLine { line: 2, mistake }
     and mistake == expected
+}
+
+test "only the first mistake is reported" {
+  expect parse("scratch 0,0 1x1\nscratch 0,0 0x1\nmend", 10, 6) fails BadLine {
+    line: 2,
+    mistake: :empty_area,
+  }
 }

@@ -15,9 +15,24 @@ pub fn random_job(seed: u64) -> Job {
     repairs.push(Repair { patch: Patch { area, from }, line })
   }
 
-  for _ in 0..rng.below(2) { scratches.push(random_area(edit rng, width, height)) }
+  // Half of the jobs have no scratch, so that long chains of repairs can be finished.
+  scratch_count = if rng.below(2) == 0 { 0 } else { 1 + rng.below(4) }
+  for _ in 0..scratch_count { scratches.push(random_area(edit rng, width, height)) }
   Job { width, height, repairs, scratches }
 }
+
+// Writes out a job whose repairs are on lines 1, 2, 3 and so on.
+pub fn list_for(job: Job) -> Text {
+  var list = ""
+  for Repair { patch, .. } in job.repairs {
+    list.add("repair {area_text(patch.area)} from {patch.from.x},{patch.from.y}\n")
+  }
+
+  for scratch in job.scratches { list.add("scratch {area_text(scratch)}\n") }
+  list
+}
+
+fn area_text(area: Rectangle) -> Text { "{area.x},{area.y} {area.width}x{area.height}" }
 
 fn random_area(edit rng: random.Rng, photo_width: Int, photo_height: Int) -> Rectangle {
   width = 1 + rng.below(photo_width.ceil_div(2))
