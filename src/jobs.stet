@@ -4,8 +4,8 @@
 //     scratch 40,5 1x60             # this is damaged too, so don't copy it
 import ./geometry { Coordinate, Length, Patch, Point, Rectangle }
 import ./list_format {
-  invents_nothing, is_read_from, is_valid, lines_of, loses_nothing, says_area, says_nothing,
-  says_pair, says_repair, says_scratch,
+  invents_nothing, is_read_from, is_valid, lines_of, loses_nothing, says_nothing, says_repair,
+  says_scratch,
 }
 
 // `line` is where the list asks for it, which is how messages name it.
@@ -18,6 +18,7 @@ pub data Job { width: Length, height: Length, repairs: List<Repair>, scratches: 
 
 pub table Mistake | message: Str {
   bad_line        | "expected `repair X,Y WxH from X,Y` or `scratch X,Y WxH`"
+  hidden_line     | "a comment runs on past a CR, so end each line with LF or CR LF"
   bad_point       | "expected a position such as 10,20"
   bad_size        | "expected a size such as 8x3"
   empty_area      | "the area is empty"
@@ -79,7 +80,11 @@ fn parse_entry(text: [u8], width: Length, height: Length) -> Entry {
     }
   }
 
-  (uncommented, _) = text.cut('#')
+  (uncommented, comment) = text.cut('#')
+
+  // An editor may show what follows a CR as a new line, which this comment would swallow.
+  (_, after_return) = (comment else []).cut('\r')
+  if (after_return else []).any(byte => not byte.is_space()) { fail Mistake.hidden_line }
   match uncommented.words().list() {
     [] => :blank
     ["scratch", corner, size] => :scratch(parse_area(corner, size, width, height))

@@ -29,11 +29,18 @@ test "a comment may be in any encoding" {
   expect parse(concat(["scratch 0,0 1x1 # caf", [0xe9]]), 1, 1).scratches.size == 1
 }
 
+test "a comment may end with several CRs" {
+  expect parse("# collar\r\r\nscratch 0,0 1x1 # lace\r ", 1, 1).scratches.size == 1
+}
+
 test "a mistake is reported with its line" {
   cases: List<(Text, Mistake)> = [
     ("mend 0,0 1x1 from 1,1", :bad_line),
     ("repair 0,0 1x1", :bad_line),
     ("scratch 0,0 1x1 from 1,1", :bad_line),
+    ("repair 0,0 1x1 from 1,1\rscratch 1,1 1x1\r", :bad_line),
+    ("repair 0,0 1x1 from 1,1 # lace\rscratch 1,1 1x1\r", :hidden_line),
+    ("#\r\rrepair 0,0 1x1 from 1,1", :hidden_line),
     ("scratch 0 1x1", :bad_point),
     ("scratch -1,0 1x1", :bad_point),
     ("repair 0,0 1x1 from 1,1,1", :bad_point),

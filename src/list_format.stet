@@ -9,13 +9,13 @@ pub spec fn lines_of(list: [u8]) -> List<List<u8>> {
 
 spec fn words_of(line: [u8]) -> List<List<u8>> { line.cut('#').0.word_list() }
 
-pub spec fn says_pair(word: [u8], separator: u8, first: Int, second: Int) -> Bool {
+spec fn says_pair(word: [u8], separator: u8, first: Int, second: Int) -> Bool {
   word.cut(separator) is (left, some(right))
     and left.parse_digits(10) == first
     and right.parse_digits(10) == second
 }
 
-pub spec fn says_area(corner: [u8], size: [u8], area: Rectangle) -> Bool {
+spec fn says_area(corner: [u8], size: [u8], area: Rectangle) -> Bool {
   says_pair(corner, ',', area.x, area.y) and says_pair(size, 'x', area.width, area.height)
 }
 
@@ -35,8 +35,16 @@ pub spec fn says_repair(line: [u8], patch: Patch) -> Bool {
     and says_pair(words[4], ',', patch.from.x, patch.from.y)
 }
 
+// Whether a line's comment has more to say after a CR.
+spec fn hides_a_line(line: [u8]) -> Bool {
+  line.cut('#').1 is some(comment)
+    and comment.cut('\r').1 is some(rest)
+    and any byte in rest { not byte.is_space() }
+}
+
 // Whether a line is blank, or has a scratch or a repair that's inside a photo of this size.
 pub spec fn is_valid(line: [u8], width: Int, height: Int) -> Bool {
+  if hides_a_line(line) { return false }
   says_nothing(line)
     or (any area: Rectangle { says_scratch(line, area) and area.is_inside(width, height) })
     or any patch: Patch { says_repair(line, patch) and patch.is_inside(width, height) }
