@@ -3,7 +3,9 @@
 import ./choices { is_last_choice, is_requested }
 import ./geometry { Patch }
 import ./jobs { Job }
-import ./rules { copies_only_clean, follows_choices, is_damaged, is_marked, is_patched }
+import ./rules {
+  copies_only_clean, follows_choices, is_damaged, is_marked, is_patched, writes_once,
+}
 
 // Which pixel of the first photo is shown at x,y once these patches are applied in turn.
 spec fn origin(patches: [Patch], x: Int, y: Int) -> (Int, Int) {
@@ -14,6 +16,17 @@ spec fn origin(patches: [Patch], x: Int, y: Int) -> (Int, Int) {
   } else {
     origin(earlier, x, y)
   }
+}
+
+// `origin` copies a whole rectangle at once, but the old replay goes a pixel at a time. That makes
+// no difference, since no patch reads a pixel that it also writes.
+pub proof fn no_patch_overlaps_its_source(job: Job, patches: [Patch], step: Int, x: Int, y: Int) {
+  require copies_only_clean(job, patches), writes_once(patches)
+  require every patch in patches { follows_choices(job, patch) }
+  require 0 <= step < patches.size, patches[step].area.covers(x, y)
+
+  (area, from) = (patches[step].area, patches[step].from)
+  claim not (from.x <= x < from.x + area.width and from.y <= y < from.y + area.height)
 }
 
 pub proof fn nothing_else_changes(job: Job, patches: [Patch], x: Int, y: Int) {

@@ -31,6 +31,17 @@ pub spec fn has_clean_source(job: Job, done: [Patch], patch: Patch) -> Bool {
   }
 }
 
+// No pixel is written twice.
+pub spec fn writes_once(patches: [Patch]) -> Bool {
+  every step, patch in patches { is_unwritten(patches[..step], patch.area) }
+}
+
+spec fn is_unwritten(done: [Patch], area: Rectangle) -> Bool {
+  every y in area.y..area.y + area.height {
+    every x in area.x..area.x + area.width { not is_patched(done, x, y) }
+  }
+}
+
 // Every pixel that this patch writes is in a repair area, and is copied from where the last repair
 // that covers it says.
 pub spec fn follows_choices(job: Job, patch: Patch) -> Bool {
@@ -71,6 +82,7 @@ pub spec fn is_accounted_for(
 
 pub spec fn keeps_rules(job: Job, patches: [Patch], reported: Set<Size>) -> Bool {
   copies_only_clean(job, patches)
+    and writes_once(patches)
     and every patch in patches { follows_choices(job, patch) }
     and reports_the_rest(job, patches, reported)
 }
@@ -85,10 +97,12 @@ pub fn audit(choices: Choices, patches: [Patch], reported: Set<Size>) -> Bool {
     // The map shows the damage that's left, and the patches so far have kept the rules.
     invariant shows_damage(damage, job, patches[..step]),
       copies_only_clean(job, patches[..step]),
+      writes_once(patches[..step]),
       every done in patches[..step] { follows_choices(job, done) }
 
     if not patch.fits(job.width, job.height) { return false }
     if not can_copy(job, damage, patch, proof_only(patches[..step])) { return false }
+    if not can_write(job, damage, patch.area, proof_only(patches[..step])) { return false }
     if not is_chosen(choices, patch) { return false }
     proof one_more_step(job, patches, step)
     damage.fill(patch.area, false)
@@ -115,7 +129,8 @@ proof fn one_more_step(job: Job, patches: [Patch], step: Int) {
   require 0 <= step < patches.size, copies_only_clean(job, patches[..step])
   require patches[step].fits(job.width, job.height),
     has_clean_source(job, patches[..step], patches[step])
-  claim copies_only_clean(job, patches[..step + 1])
+  require writes_once(patches[..step]), is_unwritten(patches[..step], patches[step].area)
+  claim copies_only_clean(job, patches[..step + 1]), writes_once(patches[..step + 1])
 }
 
 spec fn shows_damage(damage: Grid<Bool>, job: Job, done: [Patch]) -> Bool {
@@ -151,6 +166,21 @@ fn can_copy(job: Job, damage: Grid<Bool>, patch: Patch, done: ProofOnly<[Patch]>
   for y in source.y..source.bottom() {
     for x in source.x..source.right() {
       if damage.rows[y][x] { return false }
+    }
+  }
+
+  true
+}
+
+// A pixel that's still damaged hasn't been written yet.
+fn can_write(job: Job, damage: Grid<Bool>, area: Rectangle, done: ProofOnly<[Patch]>) -> Bool {
+  require area.fits(job.width, job.height)
+  proved require shows_damage(damage, job, done)
+  claim if result { is_unwritten(done, area) }
+
+  for y in area.y..area.bottom() {
+    for x in area.x..area.right() {
+      if not damage.rows[y][x] { return false }
     }
   }
 

@@ -31,6 +31,10 @@ test "it refuses an earlier choice in place of a later one" {
   expect not passes(list, [second, third, patch(0, 0, 3, 1, from: (4, 0))])
 }
 
+test "it refuses a pixel that's written twice, even with the same gray" {
+  expect not passes(list, [second, first, third, each(third, patch(1, 0, 1, 1, from: (5, 0)))])
+}
+
 test "it lets a pixel be left only if it's reported, and has no clean source" {
   scratched = "{list}\nscratch 8,0 1x1"
   partial = [patch(5, 0, 1, 1, from: (9, 0)), patch(1, 0, 1, 1, from: (5, 0)), third]
