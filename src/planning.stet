@@ -12,8 +12,7 @@ pub data Plan { recipe: List<u8>, steps: List<Step>, unfinished: List<Unfinished
 // Whether a plan's recipe has just its steps, and they keep the rules for this job.
 pub spec fn Plan.is_right_for(self, job: Job) -> Bool {
   patches = @steps.map(step => step.patch)
-  recipe.has_patches(@recipe, patches)
-    and rules.keeps_rules(job, patches, Set.of(@unfinished.map(repair => repair.line)))
+  recipe.has_patches(@recipe, patches) and rules.keeps_rules(job, patches, @unfinished)
 }
 
 // No job should fail either check, so a failure is a bug, and panics before anything is saved.
@@ -25,7 +24,7 @@ pub fn plan(job: Job, photo: [u8]) -> Plan {
   traced = tracing.trace(choices)
   steps = ordering.order(choices, traced.repairable)
   patches = steps.map(step => step.patch)
-  if not rules.audit(choices, patches, Set.of(traced.unfinished.map(repair => repair.line))) {
+  if not rules.audit(choices, patches, traced.unfinished) {
     panic("the ordered patches break a rule")
   }
 

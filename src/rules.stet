@@ -4,6 +4,7 @@ import ./choices { Choices, is_last_choice, is_requested }
 import ./geometry { Patch, Point, Rectangle }
 import ./grid { Grid }
 import ./jobs { Job }
+import ./tracing { Unfinished }
 
 pub spec fn is_marked(job: Job, x: Int, y: Int) -> Bool {
   is_requested(job.repairs, x, y) or any scratch in job.scratches { scratch.covers(x, y) }
@@ -80,16 +81,47 @@ pub spec fn is_accounted_for(
   }
 }
 
-pub spec fn keeps_rules(job: Job, patches: [Patch], reported: Set<Size>) -> Bool {
+// Whether a pixel belongs to the repair at `index`, and no patch writes it.
+pub spec fn is_left(job: Job, patches: [Patch], index: Int, x: Int, y: Int) -> Bool {
+  is_last_choice(job.repairs, index, x, y) and not is_patched(patches, x, y)
+}
+
+pub spec fn left_in_row(job: Job, patches: [Patch], index: Int, y: Int, end: Int) -> Int {
+  range_list(0, end).count(x => is_left(job, patches, index, x, y))
+}
+
+spec fn left_above(job: Job, patches: [Patch], index: Int, end: Int) -> Int {
+  range_list(0, end).sum(y => left_in_row(job, patches, index, y, job.width))
+}
+
+pub spec fn pixels_left(job: Job, patches: [Patch], index: Int) -> Int {
+  left_above(job, patches, index, job.height)
+}
+
+// Each report is of a repair that has pixels left, and says how many. They're in the list's order,
+// and none comes twice.
+pub spec fn reports_truly(job: Job, patches: [Patch], unfinished: [Unfinished]) -> Bool {
+  (every report in unfinished { is_true_report(job, patches, report) })
+    and every later in 1..unfinished.size { unfinished[later - 1].line < unfinished[later].line }
+}
+
+spec fn is_true_report(job: Job, patches: [Patch], report: Unfinished) -> Bool {
+  report.pixels_left > 0 and any index, repair in job.repairs {
+    repair.line == report.line and report.pixels_left == pixels_left(job, patches, index)
+  }
+}
+
+pub spec fn keeps_rules(job: Job, patches: [Patch], unfinished: [Unfinished]) -> Bool {
   copies_only_clean(job, patches)
     and writes_once(patches)
     and every patch in patches { follows_choices(job, patch) }
-    and reports_the_rest(job, patches, reported)
+    and reports_the_rest(job, patches, Set.of(unfinished.map(report => report.line)))
+    and reports_truly(job, patches, unfinished)
 }
 
-// Steps through the patches with a map of the damage. `reported` has the unfinished repairs' lines.
-pub fn audit(choices: Choices, patches: [Patch], reported: Set<Size>) -> Bool {
-  claim if result { keeps_rules(choices.job, patches, reported) }
+// Steps through the patches with a map of the damage.
+pub fn audit(choices: Choices, patches: [Patch], unfinished: [Unfinished]) -> Bool {
+  claim if result { keeps_rules(choices.job, patches, unfinished) }
 
   job = choices.job
   var damage = marked_damage(job)
@@ -108,6 +140,7 @@ pub fn audit(choices: Choices, patches: [Patch], reported: Set<Size>) -> Bool {
     damage.fill(patch.area, false)
   }
 
+  reported = Set.of(unfinished.map(report => report.line))
   for y in 0..job.height {
     invariant every row in 0..y {
       every x in 0..job.width { is_accounted_for(job, patches, reported, x, row) }
@@ -122,7 +155,7 @@ pub fn audit(choices: Choices, patches: [Patch], reported: Set<Size>) -> Bool {
     }
   }
 
-  true
+  are_true(job, unfinished, count_left(choices, damage, proof_only(patches)), proof_only(patches))
 }
 
 proof fn one_more_step(job: Job, patches: [Patch], step: Int) {
@@ -221,4 +254,54 @@ fn is_settled(
   winner = choices.winners.at(point) else return true
   repair = choices.job.repairs[winner]
   reported.has(repair.line) and damage.at(repair.patch.source_of(point))
+}
+
+// Returns the number of pixels that each repair has left.
+fn count_left(choices: Choices, damage: Grid<Bool>, patches: ProofOnly<[Patch]>) -> List<Int> {
+  proved require shows_damage(damage, choices.job, patches)
+  claim are_counts_left(result, choices.job, patches)
+
+  job = choices.job
+  var counts = List.filled(job.repairs.size, 0)
+  for y in 0..job.height {
+    invariant counts.size == job.repairs.size,
+      every index, count in counts { count == left_above(job, patches, index, y) }
+
+    for x in 0..job.width {
+      invariant counts.size == job.repairs.size,
+        every index, count in counts {
+          count == left_above(job, patches, index, y) + left_in_row(job, patches, index, y, x)
+        }
+
+      if damage.rows[y][x] and choices.winners.rows[y][x] is some(winner) { counts[winner] += 1 }
+    }
+  }
+
+  counts
+}
+
+spec fn are_counts_left(counts: [Int], job: Job, patches: [Patch]) -> Bool {
+  counts.size == job.repairs.size
+    and every index, count in counts { count == pixels_left(job, patches, index) }
+}
+
+fn are_true(
+  job: Job,
+  unfinished: [Unfinished],
+  counts: [Int],
+  patches: ProofOnly<[Patch]>,
+) -> Bool {
+  proved require are_counts_left(counts, job, patches)
+  claim if result { reports_truly(job, patches, unfinished) }
+
+  for at, report in unfinished {
+    invariant reports_truly(job, patches, unfinished[..at])
+
+    if at > 0 and unfinished[at - 1].line >= report.line { return false }
+    index = job.repairs.partition_point(repair => repair.line < report.line)
+    if job.repairs.get(index)?.line != report.line { return false }
+    if report.pixels_left == 0 or report.pixels_left != counts[index] { return false }
+  }
+
+  true
 }

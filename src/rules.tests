@@ -8,8 +8,17 @@ const first = patch(0, 0, 2, 1, from: (4, 0))
 const second = patch(4, 0, 2, 1, from: (8, 0))
 const third = patch(2, 0, 1, 1, from: (9, 0))
 
-fn passes(repairs: Str, patches: [Patch], reported: [Size] = []) -> Bool {
-  audit(Choices(jobs.parse(repairs, 10, 1)), patches, Set.of(reported))
+// With this scratch, the first two repairs each have one pixel left.
+const scratched = "{list}\nscratch 8,0 1x1"
+const partial = [patch(5, 0, 1, 1, from: (9, 0)), patch(1, 0, 1, 1, from: (5, 0)), third]
+
+// The audit doesn't look at a report's cause.
+fn report(line: Size, pixels_left: Size = 1) -> Unfinished {
+  Unfinished { line, pixels_left, cause: :waiting(2) }
+}
+
+fn passes(repairs: Str, patches: [Patch], reported: [Unfinished] = []) -> Bool {
+  audit(Choices(jobs.parse(repairs, 10, 1)), patches, reported)
 }
 
 test "the audit passes any order that keeps the rules" {
@@ -36,9 +45,25 @@ test "it refuses a pixel that's written twice, even with the same gray" {
 }
 
 test "it lets a pixel be left only if it's reported, and has no clean source" {
-  scratched = "{list}\nscratch 8,0 1x1"
-  partial = [patch(5, 0, 1, 1, from: (9, 0)), patch(1, 0, 1, 1, from: (5, 0)), third]
-  expect passes(scratched, partial, reported: [1, 2])
-  expect not passes(scratched, partial, reported: [each(1, 2)])
-  expect not passes(list, [second, third], reported: [1])
+  expect passes(scratched, partial, reported: [report(1), report(2)])
+  expect not passes(scratched, partial, reported: [report(each(1, 2))])
+  expect not passes(list, [second, third], reported: [report(1, pixels_left: 2)])
+}
+
+test "it refuses a report of a complete repair, or of a line that has none" {
+  extra = report(each(3, 4, 99), pixels_left: each(0, 1))
+  expect not passes(scratched, partial, reported: [report(1), report(2), extra])
+  expect not passes(list, [second, first, third], reported: [extra])
+}
+
+test "it refuses a report of a repair that a later one hides" {
+  hidden = "repair 2,0 1x1 from 2,0\nrepair 2,0 1x1 from 9,0"
+  expect passes(hidden, [third])
+  expect not passes(hidden, [third], reported: [report(1)])
+}
+
+test "it refuses reports that are repeated, out of order or miscounted" {
+  expect not passes(scratched, partial, reported: [report(1), report(2), report(each(1, 2))])
+  expect not passes(scratched, partial, reported: [report(2), report(1)])
+  expect not passes(scratched, partial, reported: [report(1), report(2, pixels_left: each(0, 2))])
 }
