@@ -2,10 +2,12 @@
 // that keeping them rules out the harm that a restorer would see.
 import ./choices { is_last_choice, is_requested }
 import ./geometry { Patch }
-import ./jobs { Job }
+import ./jobs { Job, Repair }
 import ./rules {
-  copies_only_clean, follows_choices, is_damaged, is_marked, is_patched, writes_once,
+  copies_only_clean, follows_choices, is_damaged, is_marked, is_patched, is_reported, keeps_rules,
+  writes_once,
 }
+import ./tracing { Unfinished }
 
 // Which pixel of the first photo is shown at x,y once these patches are applied in turn.
 spec fn origin(patches: [Patch], x: Int, y: Int) -> (Int, Int) {
@@ -77,6 +79,63 @@ pub proof fn last_choice_shows(job: Job, patches: [Patch], index: Int, x: Int, y
       if is_last_choice(job.repairs, lender, source_x, source_y) {
         last_choice_shows(job, earlier, lender, source_x, source_y)
       }
+    }
+  }
+}
+
+// A pixel that was asked for is repaired, or else a repair that covers it is reported.
+pub proof fn nothing_is_left_unsaid(
+  job: Job,
+  patches: [Patch],
+  unfinished: [Unfinished],
+  x: Int,
+  y: Int,
+) {
+  require keeps_rules(job, patches, unfinished), is_requested(job.repairs, x, y)
+  claim is_patched(patches, x, y) or any repair in job.repairs {
+    repair.patch.area.covers(x, y) and is_reported(unfinished, repair.line)
+  }
+
+  some_choice_is_last(job.repairs, x, y)
+}
+
+proof fn some_choice_is_last(repairs: [Repair], x: Int, y: Int) {
+  require is_requested(repairs, x, y)
+  claim any index in 0..repairs.size { is_last_choice(repairs, index, x, y) }
+
+  if repairs[repairs.size - 1].patch.area.covers(x, y) {
+    prove is_last_choice(repairs, repairs.size - 1, x, y)
+  } else {
+    some_choice_is_last(repairs[..repairs.size - 1], x, y)
+  }
+}
+
+// No other way of ordering or dividing the repairs could have mended a pixel that's left.
+pub proof fn no_recipe_repairs_more(
+  job: Job,
+  patches: [Patch],
+  unfinished: [Unfinished],
+  rival: [Patch],
+  x: Int,
+  y: Int,
+) {
+  require keeps_rules(job, patches, unfinished)
+  require copies_only_clean(job, rival), every patch in rival { follows_choices(job, patch) }
+  claim if is_patched(rival, x, y) { is_patched(patches, x, y) }
+
+  if rival.last() is some(Patch { area, from }) {
+    earlier = rival[..rival.size - 1]
+    if area.covers(x, y) {
+      no_recipe_repairs_more(
+        job,
+        patches,
+        unfinished,
+        earlier,
+        x - area.x + from.x,
+        y - area.y + from.y,
+      )
+    } else {
+      no_recipe_repairs_more(job, patches, unfinished, earlier, x, y)
     }
   }
 }

@@ -59,34 +59,38 @@ pub spec fn follows_choices(job: Job, patch: Patch) -> Bool {
 
 // A requested pixel is left only if its repair's line is reported, and its source is still damaged
 // after the last patch.
-pub spec fn reports_the_rest(job: Job, patches: [Patch], reported: Set<Size>) -> Bool {
+pub spec fn reports_the_rest(job: Job, patches: [Patch], unfinished: [Unfinished]) -> Bool {
   every y in 0..job.height {
-    every x in 0..job.width { is_accounted_for(job, patches, reported, x, y) }
+    every x in 0..job.width { is_accounted_for(job, patches, unfinished, x, y) }
   }
 }
 
 pub spec fn is_accounted_for(
   job: Job,
   patches: [Patch],
-  reported: Set<Size>,
+  unfinished: [Unfinished],
   x: Int,
   y: Int,
 ) -> Bool {
   every index, repair in job.repairs {
     Patch { area, from } = repair.patch
     if is_last_choice(job.repairs, index, x, y) and not is_patched(patches, x, y) {
-      reported.has(repair.line)
+      is_reported(unfinished, repair.line)
         and is_damaged(job, patches, x - area.x + from.x, y - area.y + from.y)
     }
   }
 }
 
+pub spec fn is_reported(unfinished: [Unfinished], line: Int) -> Bool {
+  any report in unfinished { report.line == line }
+}
+
 // Whether a pixel belongs to the repair at `index`, and no patch writes it.
-pub spec fn is_left(job: Job, patches: [Patch], index: Int, x: Int, y: Int) -> Bool {
+spec fn is_left(job: Job, patches: [Patch], index: Int, x: Int, y: Int) -> Bool {
   is_last_choice(job.repairs, index, x, y) and not is_patched(patches, x, y)
 }
 
-pub spec fn left_in_row(job: Job, patches: [Patch], index: Int, y: Int, end: Int) -> Int {
+spec fn left_in_row(job: Job, patches: [Patch], index: Int, y: Int, end: Int) -> Int {
   range_list(0, end).count(x => is_left(job, patches, index, x, y))
 }
 
@@ -94,7 +98,7 @@ spec fn left_above(job: Job, patches: [Patch], index: Int, end: Int) -> Int {
   range_list(0, end).sum(y => left_in_row(job, patches, index, y, job.width))
 }
 
-pub spec fn pixels_left(job: Job, patches: [Patch], index: Int) -> Int {
+spec fn pixels_left(job: Job, patches: [Patch], index: Int) -> Int {
   left_above(job, patches, index, job.height)
 }
 
@@ -115,7 +119,7 @@ pub spec fn keeps_rules(job: Job, patches: [Patch], unfinished: [Unfinished]) ->
   copies_only_clean(job, patches)
     and writes_once(patches)
     and every patch in patches { follows_choices(job, patch) }
-    and reports_the_rest(job, patches, Set.of(unfinished.map(report => report.line)))
+    and reports_the_rest(job, patches, unfinished)
     and reports_truly(job, patches, unfinished)
 }
 
@@ -143,13 +147,20 @@ pub fn audit(choices: Choices, patches: [Patch], unfinished: [Unfinished]) -> Bo
   reported = Set.of(unfinished.map(report => report.line))
   for y in 0..job.height {
     invariant every row in 0..y {
-      every x in 0..job.width { is_accounted_for(job, patches, reported, x, row) }
+      every x in 0..job.width { is_accounted_for(job, patches, unfinished, x, row) }
     }
 
     for x in 0..job.width {
-      invariant every column in 0..x { is_accounted_for(job, patches, reported, column, y) }
+      invariant every column in 0..x { is_accounted_for(job, patches, unfinished, column, y) }
 
-      if not is_settled(choices, damage, reported, Point { x, y }, proof_only(patches)) {
+      if not is_settled(
+        choices,
+        damage,
+        reported,
+        Point { x, y },
+        proof_only(patches),
+        proof_only(unfinished),
+      ) {
         return false
       }
     }
@@ -244,10 +255,12 @@ fn is_settled(
   reported: Set<Size>,
   point: Point,
   patches: ProofOnly<[Patch]>,
+  unfinished: ProofOnly<[Unfinished]>,
 ) -> Bool {
   proved require shows_damage(damage, choices.job, patches)
+  proved require every line in reported { is_reported(unfinished, line) }
   claim if result {
-    is_accounted_for(choices.job, patches, reported, point.x, point.y)
+    is_accounted_for(choices.job, patches, unfinished, point.x, point.y)
   }
 
   if not damage.at(point) { return true }
