@@ -12,13 +12,16 @@ pub data Plan { recipe: List<u8>, steps: List<Step>, unfinished: List<Unfinished
 // Whether a plan's recipe has just its steps, and they keep the rules for this job.
 pub spec fn Plan.is_right_for(self, job: Job) -> Bool {
   patches = @steps.map(step => step.patch)
-  recipe.has_patches(@recipe, patches) and rules.keeps_rules(job, patches, @unfinished)
+  recipe.has_header(@recipe, job.width, job.height, patches.size)
+    and recipe.has_patches(@recipe, patches)
+    and rules.keeps_rules(job, patches, @unfinished)
 }
 
 // No job should fail either check, so a failure is a bug, and panics before anything is saved.
 pub fn plan(job: Job, photo: [u8]) -> Plan {
   claim result.is_right_for(job)
   claim rehearsal.passes(recipe: result.recipe, photo: photo) returned true
+  claim rehearsal.was_replayed(result.recipe, job)
 
   choices = Choices(job)
   traced = tracing.trace(choices)

@@ -1,7 +1,13 @@
 // Tries a recipe with the old replay before it's saved.
 import ./choices { Choices }
 import ./geometry { Point }
+import ./jobs { Job }
 import ./legacy { Legacy }
+
+// Whether the old replay has accepted this recipe, for a photo of the job's size.
+pub spec fn was_replayed(recipe: [u8], job: Job) -> Bool {
+  Legacy.replay(recipe: recipe, width: job.width, height: job.height) returned _
+}
 
 // Whether the old replay gives each repairable pixel its source's gray, and changes no other.
 //
@@ -10,6 +16,9 @@ import ./legacy { Legacy }
 // exactly where every pixel came from.
 pub fn passes(recipe: [u8], photo: [u8], choices: Choices, repairable: [Point]) -> Bool {
   require photo.size == choices.job.width * choices.job.height
+  claim if result {
+    was_replayed(recipe, choices.job) and Legacy.replay never failed
+  }
 
   if not replays_as_traced(recipe, copy photo, choices, repairable) { return false }
   var shift = 0
