@@ -27,6 +27,16 @@ Command is cli.Cli
 Write is cli.Cli { out as "-o --out FILE" }
 Replay is cli.Cli { out as "-o --out FILE" }
 
+// No command overwrites a file that it has read, under any name. It reads nothing after it saves,
+// and has no other way to change a file.
+// - It takes the system's word for which names are one file, at the time that it asks.
+claim before io.save(out, _, _) {
+  every io.read(input, _) returned _ { last io.is_same_file(out, input) returned false }
+}
+
+claim before io.read(_, _) { io.save never called }
+claim never uses files except [io.read, io.is_same_file, io.save]
+
 // A file that the command can't use, and why.
 type BadFile { name: Text, reason: Text }
 

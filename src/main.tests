@@ -1,5 +1,9 @@
 // These tests run the real main, and the real C code, on a simulated machine.
-import server/scenarios { CommandResult, check_all_or_nothing, read_file, run_command, write_file }
+import file_details
+import server/scenarios {
+  main_host, CommandResult, check_all_or_nothing, read_file, read_file_bytes, run_command,
+  write_file,
+}
 import ./helpers { patch }
 
 // The 0s are scratches.
@@ -104,6 +108,49 @@ test "write doesn't overwrite its inputs" with scenarios {
     }
 
     expect read_file("photo") == scratched and read_file("list") == "# to do"
+  })
+}
+
+type Link = symbolic | hard
+
+fn make_link(kind: Link, target: Path, at: Path) {
+  main_host().run_function(() => match kind {
+    :symbolic => file_details.make_symlink(target, at)
+    :hard => file_details.make_hard_link(target, at)
+  })
+}
+
+// `read_file` knows each file by only one of its names.
+fn read_through_links(path: Path) -> List<u8> { main_host().run_function(() => io.read(path)) }
+
+test "neither command overwrites an input through a link, whichever name is the link"
+    with scenarios {
+  with_photo(() => {
+    write_file("list", "repair 0,0 1x1 from 5,0")
+    write_file("recipe", Legacy.save(6, 1, [patch(0, 0, 1, 1, from: (5, 0))]))
+    (command, linked_command, input) = each(
+      ("write photo list", "write link list", "photo"),
+      ("write photo list", "write photo link", "list"),
+      ("replay photo recipe", "replay link recipe", "photo"),
+      ("replay photo recipe", "replay photo link", "recipe"),
+    )
+    path = system.any_path(input)
+    before = read_through_links(path)
+    make_link(each(Link.all), path, at: "link")
+    expect run_command("{command} -o link") == refused("link: the output would overwrite an input")
+    expect run_command("{linked_command} -o {input}")
+      == refused("{input}: the output would overwrite an input")
+    expect read_through_links(path) == before and read_through_links("link") == before
+  })
+}
+
+test "a link to some other file can be the output" with scenarios {
+  with_photo(() => {
+    write_file("list", "")
+    write_file("recipe", "the last one")
+    make_link(:symbolic, "recipe", at: "link")
+    expect run_command("write photo list -o link") == CommandResult {}
+    expect read_file_bytes("recipe") == Legacy.save(6, 1, [])
   })
 }
 
