@@ -5,9 +5,11 @@ import io
 import system
 import ./jobs { Job }
 import ./legacy { Legacy }
+import ./list_format
 import ./messages
 import ./pgm { Photo }
 import ./planning
+import ./rehearsal
 
 // Orders and divides a photo's repairs so that none of them copies a scratch.
 type Command =
@@ -64,12 +66,31 @@ fn save(out: cli.File, contents: [u8], inputs: [cli.File]) {
   io.save(out.path(), contents)
 }
 
+// Whether a job and its pixels are the ones in these files.
+spec fn was_read(job: Job, pixels: [u8], photo_file: cli.File, repairs_file: cli.File) -> Bool {
+  (any io.read(path, _) returned list {
+    path == repairs_file.path() and list_format.is_read_from(job, list)
+  })
+    and any io.read(path, _) returned bytes {
+      path == photo_file.path() and any pgm.decode(file) returned photo {
+        file == bytes
+          and photo.pixels == pixels
+          and photo.width == job.width
+          and photo.height == job.height
+      }
+    }
+}
+
 // Returns 1 if any repair is unfinished. The recipe then has all that could be repaired.
 fn write(photo_file: cli.File, repairs_file: cli.File, options: Write) -> u8 {
-  // What's saved is a checked recipe for the list that was read.
-  claim before io.save(_, contents, _) {
-    any read_job(_, _) returned job {
-      any planning.plan(_, _) returned plan { contents == plan.recipe and plan.is_right_for(job) }
+  // What's saved is a checked recipe for the list's bytes, at the photo's size.
+  claim planning.plan.calls.size <= 1
+  claim before io.save(out, contents, _) {
+    out == options.out.path() and any planning.plan(job, pixels) returned plan {
+      was_read(job, pixels, photo_file, repairs_file)
+        and contents == plan.recipe
+        and plan.is_right_for(job)
+        and rehearsal.passes(recipe: contents, photo: pixels) returned true
     }
   }
 
