@@ -94,6 +94,35 @@ fn write(photo_file: cli.File, repairs_file: cli.File, options: Write) -> u8 {
     }
   }
 
+  // The restorer is told of each unfinished repair, once and in order, and of nothing else.
+  claim before io.print_error(message) {
+    any planning.plan(_, _) returned plan {
+      plan.unfinished.get(io.print_error.calls.size) is some(repair)
+        and message == messages.describe_unfinished(repair)
+    }
+  }
+
+  claim if succeeds {
+    io.save returned _ and any planning.plan(_, _) returned plan {
+      io.print_error.calls.size == plan.unfinished.size
+        and result == if plan.unfinished.is_empty() { 0 } else { 1 }
+    }
+  }
+
+  // With --steps, each of the recipe's patches is listed in its turn.
+  claim before Console.print(text) {
+    any planning.plan(_, _) returned plan {
+      plan.steps.get(Console.print.calls.size) is some(step)
+        and text == messages.describe_step(step)
+    }
+  }
+
+  claim if succeeds {
+    any planning.plan(_, _) returned plan {
+      Console.print.calls.size == if options.steps { plan.steps.size } else { 0 }
+    }
+  }
+
   claim never uses files except [files.read, io.save]
 
   photo = read_photo(photo_file)
@@ -126,6 +155,9 @@ fn run(command: Command) -> u8 {
 }
 
 fn main() -> u8 {
+  claim every write returned code { result == code }
+  claim if write failed _ or replay failed _ { result == 2 }
+
   command = cli.read<Command>("patch-order") catch e { return cli.report(e) }
   run(command) catch failure {
     message = match failure {

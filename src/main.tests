@@ -4,7 +4,9 @@ import server/scenarios {
   main_host, CommandResult, check_all_or_nothing, read_file, read_file_bytes, run_command,
   write_file,
 }
+import ./geometry { Point }
 import ./helpers { patch }
+import ./model
 
 // The 0s are scratches.
 const scratched = "P2\n6 1\n9\n0 0 0 0 5 6\n"
@@ -73,6 +75,35 @@ test "write names the unfinished repairs, and saves what can be done" with scena
 
     expect run_command("replay photo recipe -o fixed") == CommandResult {}
     expect read_file("fixed") == "P2\n6 1\n9\n0 0 5 0 5 6\n"
+  })
+}
+
+// No two pixels have the same gray, so each shows where it came from.
+fn binary_photo(job: Job, origins: [Point]) -> List<u8> {
+  pixels = origins.map(point => u8(point.y * job.width + point.x))
+  concat(["P5\n{job.width} {job.height}\n200\n", pixels])
+}
+
+test "from the list's text to the repaired photo, the commands agree with the model" (seed: u64)
+    with scenarios {
+  job = model.random_job(seed)
+  points = model.points(job)
+  with_photo(() => {
+    write_file("photo", binary_photo(job, points))
+    write_file("list", model.list_for(job))
+    written = run_command("write photo list -o recipe")
+    unfinished = job.repairs.filter(repair => not model.pixels_left(job, repair).is_empty())
+    expect written.exit_code == if unfinished.is_empty() { 0 } else { 1 }
+    expect written.stderr.lines().size == unfinished.size
+    for index, message in written.stderr.lines() {
+      count = model.pixels_left(job, unfinished[index]).size
+      expect message.starts_with("line {unfinished[index].line} ")
+      expect message.ends_with(if count == 1 { "(1 pixel left)" } else { "({count} pixels left)" })
+    }
+
+    expect run_command("replay photo recipe -o fixed") == CommandResult {}
+    expect read_file_bytes("fixed")
+      == binary_photo(job, points.map(point => model.clean_origin(job, point) else point))
   })
 }
 

@@ -8,6 +8,10 @@ pub fn describe_step(step: Step) -> Text {
 }
 
 pub fn describe_unfinished(repair: Unfinished) -> Text {
+  // It names the repair's line, and says how many pixels are left.
+  claim result.starts_with("line {repair.line} ")
+  claim result.ends_with(" ({repair.pixels_left.with_noun("pixel")} left)")
+
   reason = match repair.cause {
     :scratch(point) => "needs a different source: it would copy the scratch at {point}"
     :circle(point) => "needs a different source: the sources of {point} go round in a circle"

@@ -71,3 +71,12 @@ pub fn clean_origin(job: Job, start: Point) -> Point? {
 
   none
 }
+
+// Returns the pixels that belong to a repair, once later ones have taken theirs.
+pub fn own_pixels(job: Job, repair: Repair) -> List<Point> {
+  points(job).filter(point => last_repair(job, point) == repair)
+}
+
+pub fn pixels_left(job: Job, repair: Repair) -> List<Point> {
+  own_pixels(job, repair).filter(point => clean_origin(job, point) is none)
+}

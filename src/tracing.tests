@@ -42,10 +42,7 @@ test "every pixel is repairable or counted as left, as the model says" {
       == requested.filter(point => model.clean_origin(job, point) is not none)
 
     for repair in job.repairs {
-      left = requested.filter(point => {
-        model.last_repair(job, point) == repair and model.clean_origin(job, point) is none
-      })
-
+      left = model.pixels_left(job, repair)
       reports = traced.unfinished.filter(report => report.line == repair.line)
       expect reports.map(report => report.pixels_left)
         == if left.is_empty() { [] } else { [left.size] }

@@ -31,3 +31,17 @@ echo 'repair 0,0 65534x1 from 1,0' > list
 expect_repaired 65535 1 65534
 echo 'repair 0,0 1x65534 from 0,1' > list
 expect_repaired 1 65535 65534
+
+# Each of 20,000 repairs borrows from its own scratch, and the restorer is told of every one.
+photo 20000 2 0 > white.pgm
+awk 'BEGIN {
+  for (x = 0; x < 20000; x++) printf "repair %d,0 1x1 from %d,1\nscratch %d,1 1x1\n", x, x, x
+}' > list
+code=0
+"$PROGRAM" write white.pgm list -o recipe 2> err || code=$?
+test "$code" = 1
+awk 'BEGIN {
+  for (x = 0; x < 20000; x++)
+    printf "line %d needs a different source: it would copy the scratch at %d,1 (1 pixel left)\n",
+      2 * x + 1, x
+}' | cmp - err
