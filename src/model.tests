@@ -34,6 +34,19 @@ pub fn list_for(job: Job) -> Text {
 
 fn area_text(area: Rectangle) -> Text { "{area.x},{area.y} {area.width}x{area.height}" }
 
+// A job with more and smaller repairs, so that most are whole and some form long chains or rings.
+pub fn roomy_job(seed: u64) -> Job {
+  var rng = random.new(seed), repairs = List<Repair>()
+  for line in 1..=rng.below(20) {
+    (width, height) = (1 + rng.below(3), 1 + rng.below(3))
+    area = Rectangle { x: rng.below(14), y: rng.below(8), width, height }
+    from = Point { x: rng.below(14), y: rng.below(8) }
+    repairs.push(Repair { patch: Patch { area, from }, line })
+  }
+
+  Job { width: 16, height: 10, repairs, scratches: [] }
+}
+
 fn random_area(edit rng: random.Rng, photo_width: Int, photo_height: Int) -> Rectangle {
   width = 1 + rng.below(photo_width.ceil_div(2))
   height = 1 + rng.below(photo_height.ceil_div(2))
@@ -73,10 +86,31 @@ pub fn clean_origin(job: Job, start: Point) -> Point? {
 }
 
 // Returns the pixels that belong to a repair, once later ones have taken theirs.
-pub fn own_pixels(job: Job, repair: Repair) -> List<Point> {
+fn own_pixels(job: Job, repair: Repair) -> List<Point> {
   points(job).filter(point => last_repair(job, point) == repair)
 }
 
 pub fn pixels_left(job: Job, repair: Repair) -> List<Point> {
   own_pixels(job, repair).filter(point => clean_origin(job, point) is none)
+}
+
+pub fn pixels_written(job: Job, repair: Repair) -> List<Point> {
+  own_pixels(job, repair).filter(point => clean_origin(job, point) is not none)
+}
+
+// For each repair's line, returns the lines of those that it borrows from, directly or not.
+pub fn lenders(job: Job) -> Map<Int, Set<Int>> {
+  var found = Map<Int, Set<Int>>()
+  for repair in job.repairs {
+    sources = pixels_written(job, repair).filter_map(point => chosen_source(job, point))
+    found[repair.line] = Set.of(sources.filter_map(source => last_repair(job, source)?.line))
+  }
+
+  for middle in found.keys() {
+    for line in found.keys() {
+      if found[line].has(middle) { found[line] = found[line].union(found[middle]) }
+    }
+  }
+
+  found
 }

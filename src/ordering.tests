@@ -1,3 +1,4 @@
+import random
 import ./helpers { patch }
 import ./jobs { Job }
 import ./model
@@ -79,6 +80,7 @@ test "the steps copy only clean pixels, and bring each one from where the model 
         for x in 0..area.width {
           point = Point { x: area.x + x, y: area.y + y }
           expect model.last_repair(job, point)?.line == step.line
+          expect not origins.has(point)
           origins[point] = before.get(Point { x: from.x + x, y: from.y + y })
             else panic("a damaged pixel was copied")
         }
@@ -87,4 +89,72 @@ test "the steps copy only clean pixels, and bring each one from where the model 
 
     for point in points { expect origins.get(point) == model.clean_origin(job, point) }
   }
+}
+
+fn varied_jobs() -> List<Job> {
+  List.filled_by(1500, seed => model.random_job(u64(seed)))
+    + List.filled_by(700, seed => model.roomy_job(u64(seed)))
+}
+
+fn is_rectangle(points: [Point]) -> Bool {
+  xs = points.map(point => point.x).sorted()
+  ys = points.map(point => point.y).sorted()
+  points.size > 0 and points.size == (xs[xs.size - 1] - xs[0] + 1) * (ys[ys.size - 1] - ys[0] + 1)
+}
+
+// Whether `second` carries `first` on to the right or downward, so that one patch could do for
+// both.
+fn continues(first: Rectangle, second: Rectangle) -> Bool {
+  (second.x == first.x + first.width and second.y == first.y and second.height == first.height)
+    or (second.y == first.y + first.height and second.x == first.x and second.width == first.width)
+}
+
+test "a repair that doesn't borrow from itself is cut only around the pixels that it loses" {
+  var whole_borrowers = 0, trimmed = 0
+  for job in varied_jobs() {
+    steps = steps_for(job)
+    lenders = model.lenders(job)
+    for repair in job.repairs {
+      if lenders[repair.line].has(repair.line) { continue }
+      areas = steps.filter(step => step.line == repair.line).map(step => step.patch.area)
+      if is_rectangle(model.pixels_written(job, repair)) {
+        expect areas.size == 1
+        if not lenders[repair.line].is_empty() { whole_borrowers += 1 }
+      } else if areas.size > 0 {
+        expect not areas.any(first => areas.any(second => continues(first, second)))
+        trimmed += 1
+      }
+    }
+  }
+
+  // The jobs have to reach the cases that this test is about.
+  expect whole_borrowers > 500 and trimmed > 500
+}
+
+test "if no repair borrows from another, they keep the list's order" {
+  var with_several = 0
+  for job in varied_jobs() {
+    if model.lenders(job).any((line, lenders) => lenders.any(lender => lender != line)) { continue }
+    lines = steps_for(job).map(step => step.line)
+    expect lines.is_sorted()
+    if Set.of(lines).size > 1 { with_several += 1 }
+  }
+
+  expect with_several > 100
+}
+
+test "so do a thousand of them, wherever they are in the photo" (seed: u64) {
+  var columns = List.filled_by(1000, x => x), rng = random.new(seed)
+  rng.shuffle(edit columns)
+  list = columns.map(x => "repair {x},0 1x2 from {999 - x},2").join("\n")
+  expect steps_for(jobs.parse(list, 1000, 4)).map(step => step.patch)
+    == columns.map(x => patch(x, 0, 1, 2, from: (999 - x, 2)))
+}
+
+test "a repair that overlaps its source along a row or a column takes strips as wide as the shift" {
+  shift = each(-3, -2, -1, 1, 2, 3)
+  from = each("{3 + shift},3", "3,{3 + shift}")
+  steps = steps_for(jobs.parse("repair 3,3 6x6 from {from}", 12, 12))
+  expect steps.size == 6 / shift.abs()
+  expect steps.all(step => step.patch.area.width * step.patch.area.height == 6 * shift.abs())
 }
