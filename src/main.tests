@@ -130,6 +130,15 @@ test "a mistake in the list leaves the last recipe as it was" with scenarios {
   })
 }
 
+test "a wrong command line exits with 2, and saves nothing" with scenarios {
+  with_photo(() => {
+    write_file("list", "")
+    command = each("write photo list", "write photo -o recipe", "mend photo list -o recipe")
+    expect run_command(command).exit_code == 2
+    expect read_file("recipe") is none
+  })
+}
+
 test "write doesn't overwrite its inputs" with scenarios {
   with_photo(() => {
     write_file("list", "# to do")

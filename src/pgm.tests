@@ -7,6 +7,8 @@ test "a plain photo is read, with its comments" {
   expect encode(photo) == "P2\n3 2\n9\n0 1 2\n3 4 9\n".bytes
 }
 
+test "a plain photo may end in a comment" { expect decode("P2 1 1 9 7 # 8").pixels == [7] }
+
 test "binary pixels may look like blanks or comments" {
   photo = decode(each("P5\n3 1\n255\n\n# ", "P5 3 1 255# white\n\n# "))
   expect photo.pixels == [10, 35, 32]

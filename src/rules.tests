@@ -34,10 +34,12 @@ test "it refuses a patch that copies damage" {
 
 test "it refuses a patch outside the repair areas or the photo" {
   expect not passes(list, [second, first, third, patch(each(3, 10), 0, 1, 1, from: (9, 0))])
+  expect not passes("scratch 3,0 1x1", [patch(3, 0, 1, 1, from: (9, 0))])
 }
 
 test "it refuses an earlier choice in place of a later one" {
   expect not passes(list, [second, third, patch(0, 0, 3, 1, from: (4, 0))])
+  expect not passes(list, [second, patch(0, 0, 3, 1, from: (4, 0))])
 }
 
 test "it refuses a pixel that's written twice, even with the same gray" {
