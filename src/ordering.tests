@@ -131,6 +131,12 @@ test "a repair that doesn't borrow from itself is cut only around the pixels tha
   expect whole_borrowers > 500 and trimmed > 500
 }
 
+test "a repair stays whole however long it is" {
+  expect steps_for(jobs.parse("repair 0,0 65535x1 from 0,1", 65_535, 2)).size == 1
+  expect steps_for(jobs.parse("repair 0,0 1x65535 from 1,0", 2, 65_535)).size == 1
+  expect steps_for(jobs.parse("repair 0,0 400x400 from 400,0", 800, 400)).size == 1
+}
+
 test "if no repair borrows from another, they keep the list's order" {
   var with_several = 0
   for job in varied_jobs() {
