@@ -53,8 +53,8 @@ pub fn parse(list: [u8], width: Length, height: Length) -> Job {
 
   var repairs = List<Repair>(), scratches = List<Rectangle>(), line = 0
   for text in (list.strip_prefix(byte_order_mark) else list).split('\n') {
+    // The repairs and scratches so far are just those of the lines so far.
     invariant 0 <= line <= lines.size, _rest.remaining() == lines[line..]
-    invariant every done in lines[..line] { is_valid(done, width, height) }
     invariant loses_nothing(repairs, scratches, lines[..line])
     invariant invents_nothing(repairs, scratches, lines[..line])
 

@@ -103,9 +103,7 @@ proof fn some_choice_is_last(repairs: [Repair], x: Int, y: Int) {
   require is_requested(repairs, x, y)
   claim any index in 0..repairs.size { is_last_choice(repairs, index, x, y) }
 
-  if repairs[repairs.size - 1].patch.area.covers(x, y) {
-    prove is_last_choice(repairs, repairs.size - 1, x, y)
-  } else {
+  if not repairs[repairs.size - 1].patch.area.covers(x, y) {
     some_choice_is_last(repairs[..repairs.size - 1], x, y)
   }
 }

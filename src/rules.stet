@@ -140,7 +140,6 @@ pub fn audit(choices: Choices, patches: [Patch], unfinished: [Unfinished]) -> Bo
     if not can_copy(job, damage, patch, proof_only(patches[..step])) { return false }
     if not can_write(job, damage, patch.area, proof_only(patches[..step])) { return false }
     if not is_chosen(choices, patch) { return false }
-    proof one_more_step(job, patches, step)
     damage.fill(patch.area, false)
   }
 
@@ -167,14 +166,6 @@ pub fn audit(choices: Choices, patches: [Patch], unfinished: [Unfinished]) -> Bo
   }
 
   are_true(job, unfinished, count_left(choices, damage, proof_only(patches)), proof_only(patches))
-}
-
-proof fn one_more_step(job: Job, patches: [Patch], step: Int) {
-  require 0 <= step < patches.size, copies_only_clean(job, patches[..step])
-  require patches[step].fits(job.width, job.height),
-    has_clean_source(job, patches[..step], patches[step])
-  require writes_once(patches[..step]), is_unwritten(patches[..step], patches[step].area)
-  claim copies_only_clean(job, patches[..step + 1]), writes_once(patches[..step + 1])
 }
 
 spec fn shows_damage(damage: Grid<Bool>, job: Job, done: [Patch]) -> Bool {
@@ -308,8 +299,6 @@ fn are_true(
   claim if result { reports_truly(job, patches, unfinished) }
 
   for at, report in unfinished {
-    invariant reports_truly(job, patches, unfinished[..at])
-
     if at > 0 and unfinished[at - 1].line >= report.line { return false }
     index = job.repairs.partition_point(repair => repair.line < report.line)
     if job.repairs.get(index)?.line != report.line { return false }
