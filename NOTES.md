@@ -15,7 +15,7 @@
 3. Where two of my repairs cover the same pixel, my later choice wins.
 4. Every pixel that I asked for is repaired, or else I'm told which repair was left unfinished.
 5. No recipe is saved unless the old replay reads it and gives the photo that I asked for.
-6. My photo and my list are never overwritten.
+6. My photo and my list are never overwritten, even through a link.
 
 ## Other rules
 - Later choice wins even if the later repair can't be made. Its pixels then stay damaged, and the
@@ -32,7 +32,7 @@
   reported with its line, and nothing is saved.
 - A list's lines end with LF or CR LF. A comment that goes on after a CR is a mistake, since it
   could hide what looks like the next line.
-- An unfinished repair is reported once, with one cause. A scratch or a circle is given in
-  preference to waiting.
+- An unfinished repair is reported once, in the list's order, with one cause. A scratch or a circle
+  is given in preference to waiting.
 - `replay` applies any recipe as it stands, with no check for damage. It saves a binary or a plain
   photo to match its input, without the comments.

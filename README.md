@@ -36,23 +36,49 @@ recipe format. A 24-megapixel scan with 10,000 repairs takes about 2 seconds and
 30 bytes of memory for each pixel, and about 110 more for each patch.
 
 ## What's proved
-The code that orders the repairs isn't proved. Its patches are **checked on every run** by an audit,
-and if they fail, the program panics and saves nothing. It's proved that `write` saves just the
-patches that passed, in their order, and that patches which pass keep these rules:
+**Reading the list.** The job has every repair and scratch that the list has, and no others, with
+each repair's line and in the list's order. A list is refused only if it has a mistake, and then for
+the first line that has one. src/list_format.stet says what a list means.
+
+**The recipe.** The code that orders the repairs isn't proved. Its patches and its list of
+unfinished repairs are **checked on every run** by an audit, and if they fail, the program panics
+and saves nothing. It's proved that `write` saves just the patches that passed for the list in your
+file, in their order and under the right header, and that whatever passes keeps these rules:
 
 - No patch copies a pixel that's still marked as damaged at that step. So no repaired pixel's gray
   came from a marked pixel, however often it was copied on the way.
 - No pixel outside the repair areas changes.
 - A repaired pixel ends up the same as the source named by the last repair that covers it.
-- A requested pixel is left out only if its source is still damaged after the last patch, and its
-  repair is in the list of unfinished ones.
+- No pixel is written twice, and no patch overlaps its own source.
+- A requested pixel is left out only if no other way of ordering or dividing your repairs could mend
+  it without copying damage.
+- The unfinished repairs are just those that have pixels left. Each is listed once, with their
+  number.
 
+**What you're told.** Unless it stops with an error, `write` saves the recipe, and prints a message
+for each unfinished repair, with its line and its count of pixels. It exits with 0 if there are
+none, and with 1 otherwise. `--steps` prints a line for each patch, in order. If either command
+stops with an error, the exit code is 2. If standard error can't be written, the messages are lost
+and the exit code still tells.
+
+**Your files.** Neither command saves until the system has said that the output is a different file
+from each one that was read, and neither changes files in any other way. That trusts the system to
+see through links, and doesn't cover another program that swaps a name in the meantime.
+
+## What's checked at run time
 Those proofs are about what copying a rectangle means, and not about the C code. So every recipe is
 also **checked by the old replay** before it's saved, on the photo and on pictures that show where
-each pixel came from.
+each pixel came from. It's proved that the bytes which are saved passed that check, and that the old
+replay accepted them. That the check compares the pictures correctly is only tested.
 
 ## What's only tested
-That the ordering passes both checks, and gives the same photo as a slow model on thousands of
-random lists. Reading the list and the photo, the C module, the recipe's header (with the rest, it
-matches the old writer's bytes), the messages with their causes and counts, and that inputs are
-never overwritten. A recipe isn't always the shortest one possible.
+- That the ordering passes both checks, so that `write` doesn't panic, and gives the same photo as a
+  slow model on thousands of random lists.
+- When a repair is divided, and when the list's order is kept, against that model. A recipe isn't
+  always the shortest one possible.
+- The cause that's given for an unfinished repair, also against the model. Which kind of mistake a
+  line has, the rest of the messages' wording, and what each line of `--steps` says.
+- Reading the command line, reading and writing photos, the C module, and the photo that `replay`
+  saves.
+- That symbolic and hard links to an input are refused, on a simulated disk and on a real one, and
+  that a crash or a failing disk leaves the old recipe or the new one.

@@ -94,7 +94,7 @@ fn write(photo_file: cli.File, repairs_file: cli.File, options: Write) -> u8 {
     }
   }
 
-  // The restorer is told of each unfinished repair, once and in order, and of nothing else.
+  // The restorer is told of each unfinished repair, once and in order, and of no other.
   claim before io.print_error(message) {
     any planning.plan(_, _) returned plan {
       plan.unfinished.get(io.print_error.calls.size) is some(repair)
