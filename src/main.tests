@@ -130,6 +130,16 @@ test "a mistake in the list leaves the last recipe as it was" with scenarios {
   })
 }
 
+test "a comment can't hide a scratch that an editor shows on the next line" with scenarios {
+  with_photo(() => {
+    write_file("list", "repair 0,0 1x1 from 3,0 # collar\u{2028}scratch 3,0 1x1\n")
+    expect run_command("write photo list -o recipe") == refused(
+      "list: line 1: a comment runs on past a line break, so end each line with LF or CR LF"
+    )
+    expect read_file("recipe") is none
+  })
+}
+
 test "a wrong command line exits with 2, and saves nothing" with scenarios {
   with_photo(() => {
     write_file("list", "")
