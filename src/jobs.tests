@@ -33,6 +33,21 @@ test "a comment may end with several CRs" {
   expect parse("# collar\r\r\nscratch 0,0 1x1 # lace\r ", 1, 1).scratches.size == 1
 }
 
+test "a comment may go on after any character but a line break" {
+  for code in 0..=0x10ffff {
+    character = Char.of(u32(code)) else continue
+    list = "# collar{character}scratch 0,0 1x1"
+    match code {
+      0x0a => expect parse(list, 1, 1).scratches.size == 1
+      0x0b..=0x0d | 0x85 | 0x2028 | 0x2029 => {
+        expect parse(list, 1, 1) fails BadLine { line: 1, mistake: :hidden_line }
+        expect parse("scratch 0,0 1x1 # collar{character} \r\n", 1, 1).scratches.size == 1
+      }
+      else => expect parse(list, 1, 1).scratches.is_empty()
+    }
+  }
+}
+
 test "a mistake is reported with its line" {
   cases: List<(Text, Mistake)> = [
     ("mend 0,0 1x1 from 1,1", :bad_line),

@@ -35,11 +35,13 @@ pub spec fn says_repair(line: [u8], patch: Patch) -> Bool {
     and says_pair(words[4], ',', patch.from.x, patch.from.y)
 }
 
-// Whether a line's comment has more to say after a CR.
+// Whether a line's comment has more to say after something that an editor may show as a new line.
+// Apart from LF, these are all the line breaks that Unicode has.
 spec fn hides_a_line(line: [u8]) -> Bool {
   line.cut('#').1 is some(comment)
-    and comment.cut('\r').1 is some(rest)
-    and any byte in rest { not byte.is_space() }
+    and any line_break in ["\u{b}", "\u{c}", "\r", "\u{85}", "\u{2028}", "\u{2029}"] {
+      comment.cut_bytes(line_break).1 is some(rest) and any byte in rest { not byte.is_space() }
+    }
 }
 
 // Whether a line is blank, or has a scratch or a repair that's inside a photo of this size.
