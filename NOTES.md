@@ -30,8 +30,9 @@
   repeats across it.
 - An area or a source that isn't inside the photo is a mistake in the list. The first mistake is
   reported with its line, and nothing is saved.
-- A list's lines end with LF or CR LF. A comment that goes on after a CR is a mistake, since it
-  could hide what looks like the next line.
+- A list's lines end with LF or CR LF. A comment that goes on after any other line break (CR, VT,
+  FF, or U+0085, U+2028 or U+2029 in UTF-8) is a mistake, since it could hide what looks like the
+  next line.
 - An unfinished repair is reported once, in the list's order, with one cause. A scratch or a circle
   is given in preference to waiting.
 - `replay` applies any recipe as it stands, with no check for damage. It saves a binary or a plain

@@ -18,7 +18,7 @@ pub data Job { width: Length, height: Length, repairs: List<Repair>, scratches: 
 
 pub table Mistake | message: Str {
   bad_line        | "expected `repair X,Y WxH from X,Y` or `scratch X,Y WxH`"
-  hidden_line     | "a comment runs on past a CR, so end each line with LF or CR LF"
+  hidden_line     | "a comment runs on past a line break, so end each line with LF or CR LF"
   bad_point       | "expected a position such as 10,20"
   bad_size        | "expected a size such as 8x3"
   empty_area      | "the area is empty"
@@ -31,6 +31,9 @@ pub data BadLine { line: Size, mistake: Mistake }
 type Entry = blank | repair(Patch) | scratch(Rectangle)
 
 const byte_order_mark = "\u{feff}"
+
+// A list's lines end at LF, but an editor may start a new line after any of these too.
+const other_line_breaks: List<Text> = ["\u{b}", "\u{c}", "\r", "\u{85}", "\u{2028}", "\u{2029}"]
 
 // Reads a repair list for a photo of this size.
 pub fn parse(list: [u8], width: Length, height: Length) -> Job {
@@ -81,10 +84,7 @@ fn parse_entry(text: [u8], width: Length, height: Length) -> Entry {
   }
 
   (uncommented, comment) = text.cut('#')
-
-  // An editor may show what follows a CR as a new line, which this comment would swallow.
-  (_, after_return) = (comment else []).cut('\r')
-  if (after_return else []).any(byte => not byte.is_space()) { fail Mistake.hidden_line }
+  if comment is some(remark) and runs_past_a_break(remark) { fail Mistake.hidden_line }
   match uncommented.words().list() {
     [] => :blank
     ["scratch", corner, size] => :scratch(parse_area(corner, size, width, height))
@@ -96,6 +96,14 @@ fn parse_entry(text: [u8], width: Length, height: Length) -> Entry {
     }
     else => fail Mistake.bad_line
   }
+}
+
+// Whether a comment would swallow what looks like the next line.
+fn runs_past_a_break(comment: [u8]) -> Bool {
+  other_line_breaks.any(line_break => {
+    (_, rest) = comment.cut_bytes(line_break)
+    (rest else []).any(byte => not byte.is_space())
+  })
 }
 
 fn parse_area(corner: [u8], size: [u8], width: Length, height: Length) -> Rectangle {
