@@ -123,6 +123,11 @@ fn write(photo_file: cli.File, repairs_file: cli.File, options: Write) -> u8 {
     }
   }
 
+  // A print only fills a buffer, so there's no success until the system has taken every line.
+  claim if succeeds {
+    after Console.print(_) returned _ { Stdout.flush returned :done }
+  }
+
   claim never uses files except [files.read, io.save]
 
   photo = read_photo(photo_file)
