@@ -35,5 +35,7 @@
   next line.
 - An unfinished repair is reported once, in the list's order, with one cause. A scratch or a circle
   is given in preference to waiting.
+- The recipe is saved before `--steps` prints. So it's still there if the steps can't be written,
+  which exits with 2, or if their reader stops early, as `head` does, which exits quietly with 141.
 - `replay` applies any recipe as it stands, with no check for damage. It saves a binary or a plain
   photo to match its input, without the comments.

@@ -136,6 +136,9 @@ fn write(photo_file: cli.File, repairs_file: cli.File, options: Write) -> u8 {
   for repair in plan.unfinished { io.print_error(messages.describe_unfinished(repair)) }
   if options.steps {
     for step in plan.steps { Console.print(messages.describe_step(step)) }
+    if Stdout.flush() is :failed(reason) {
+      fail BadFile { name: "standard output", reason: "{reason}" }
+    }
   }
 
   if plan.unfinished.is_empty() { 0 } else { 1 }
