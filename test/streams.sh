@@ -18,3 +18,10 @@ for list in unfinished complete; do
   { cat $list.err; echo 'patch-order: standard output: the disk is full'; } | diff - err
   cmp recipe $list.recipe
 done
+
+# A recipe that's sent to standard output mustn't have the steps added to it.
+code=0
+"$PROGRAM" write photo complete -o /dev/stdout --steps > out 2> err || code=$?
+test "$code" = 2
+test ! -s out
+echo 'patch-order: /dev/stdout: the steps or messages would be printed into the recipe' | diff - err
