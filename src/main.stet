@@ -44,6 +44,11 @@ type BadFile { name: Text, reason: Text }
 
 fn bad_file(file: cli.File, reason: Str) -> BadFile { BadFile { name: file.text(), reason } }
 
+// These are functions so that claims can name them.
+fn standard_output() -> Path { "/dev/stdout" }
+fn standard_error() -> Path { "/dev/stderr" }
+fn nowhere() -> Path { "/dev/null" }
+
 fn read_photo(file: cli.File) -> Photo {
   pgm.decode(io.read(file.path())) catch pgm.Problem(problem) {
     fail bad_file(file, problem.message)
@@ -79,6 +84,11 @@ spec fn was_read(job: Job, pixels: [u8], photo_file: cli.File, repairs_file: cli
           and photo.height == job.height
       }
     }
+}
+
+// Whether the system has said that what's printed to this stream can't spoil the output.
+spec fn was_apart(out: Path, stream: Path) -> Bool {
+  io.is_same_file(out, stream) returned false or io.is_same_file(out, nowhere()) returned true
 }
 
 // Returns 1 if any repair is unfinished. The recipe then has all that could be repaired.
@@ -127,6 +137,10 @@ fn write(photo_file: cli.File, repairs_file: cli.File, options: Write) -> u8 {
   claim if succeeds {
     after Console.print(_) returned _ { Stdout.flush returned :done }
   }
+
+  // Nothing is printed into the recipe.
+  claim before Console.print(_) { was_apart(options.out.path(), standard_output()) }
+  claim before io.print_error(_) { was_apart(options.out.path(), standard_error()) }
 
   claim never uses files except [files.read, io.save]
 

@@ -19,9 +19,34 @@ for list in unfinished complete; do
   cmp recipe $list.recipe
 done
 
-# A recipe that's sent to standard output mustn't have the steps added to it.
+# Takes the list, the output and any other options. Standard output and standard error go to one
+# file, which is the output, and which has to end up with nothing but the refusal.
+expect_refused() {
+  list=$1 out=$2
+  shift 2
+  code=0
+  "$PROGRAM" write photo "$list" -o "$out" "$@" > both 2>&1 || code=$?
+  test "$code" = 2
+  echo "patch-order: $out: the steps or messages would be printed into the recipe" | diff - both
+}
+
+# Nothing is printed into a recipe, whatever name it has for a stream.
+ln -s /dev/stdout link
+for out in /dev/stdout /dev/stderr /dev/fd/1 link both; do
+  expect_refused complete $out --steps
+  expect_refused unfinished $out
+done
+
 code=0
 "$PROGRAM" write photo complete -o /dev/stdout --steps > out 2> err || code=$?
 test "$code" = 2
 test ! -s out
 echo 'patch-order: /dev/stdout: the steps or messages would be printed into the recipe' | diff - err
+
+# A recipe may go to a stream that nothing is printed to, or be thrown away with what's printed.
+"$PROGRAM" write photo complete -o /dev/stdout 2>&1 | cmp - complete.recipe
+"$PROGRAM" write photo unfinished -o /dev/stdout 2> err | cmp - unfinished.recipe
+diff err unfinished.err
+code=0
+"$PROGRAM" write photo unfinished -o /dev/null --steps > /dev/null 2>&1 || code=$?
+test "$code" = 1
