@@ -37,5 +37,7 @@
   is given in preference to waiting.
 - The recipe is saved before `--steps` prints. So it's still there if the steps can't be written,
   which exits with 2, or if their reader stops early, as `head` does, which exits quietly with 141.
+- The recipe may go to standard output or standard error, but is refused if steps or messages would
+  be printed there too. /dev/null can take both.
 - `replay` applies any recipe as it stands, with no check for damage. It saves a binary or a plain
   photo to match its input, without the comments.

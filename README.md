@@ -63,7 +63,8 @@ standard error can't be written, the messages are lost and the exit code still t
 
 **Your files.** Neither command saves until the system has said that the output is a different file
 from each one that was read, and neither changes files in any other way. That trusts the system to
-see through links, and doesn't cover another program that swaps a name in the meantime.
+see through links, and doesn't cover another program that swaps a name in the meantime. In the same
+way, `write` never prints its steps or its unfinished repairs into the recipe.
 
 ## What's checked at run time
 Those proofs are about what copying a rectangle means, and not about the C code. So every recipe is

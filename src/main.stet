@@ -71,6 +71,13 @@ fn save(out: cli.File, contents: [u8], inputs: [cli.File]) {
   io.save(out.path(), contents)
 }
 
+// Refuses an output that's the same file as a stream which will be printed to.
+fn check_apart(out: cli.File, stream: Path) {
+  if io.is_same_file(out.path(), stream) and not io.is_same_file(out.path(), nowhere()) {
+    fail bad_file(out, "the steps or messages would be printed into the recipe")
+  }
+}
+
 // Whether a job and its pixels are the ones in these files.
 spec fn was_read(job: Job, pixels: [u8], photo_file: cli.File, repairs_file: cli.File) -> Bool {
   (any io.read(path, _) returned list {
@@ -146,6 +153,8 @@ fn write(photo_file: cli.File, repairs_file: cli.File, options: Write) -> u8 {
 
   photo = read_photo(photo_file)
   plan = planning.plan(read_job(repairs_file, photo), photo.pixels)
+  if options.steps { check_apart(options.out, standard_output()) }
+  if not plan.unfinished.is_empty() { check_apart(options.out, standard_error()) }
   save(options.out, plan.recipe, inputs: [photo_file, repairs_file])
   for repair in plan.unfinished { io.print_error(messages.describe_unfinished(repair)) }
   if options.steps {
