@@ -55,11 +55,13 @@ file, in their order and under the right header, and that whatever passes keeps 
 - The unfinished repairs are just those that have pixels left. Each is listed once, with their
   number.
 
-**What you're told.** Unless it stops with an error, `write` saves the recipe, and prints a message
-for each unfinished repair, with its line and its count of pixels. It exits with 0 if there are
-none, and with 1 otherwise. `--steps` prints a line for each patch, in order, and it's an error if
-the system doesn't take them all. If either command stops with an error, the exit code is 2. If
-standard error can't be written, the messages are lost and the exit code still tells.
+**What you're told.** The command that you give is run, on the files that you name. `replay` exits
+with 0 only if the old replay accepted your recipe and a photo was saved. Unless it stops with an
+error, `write` saves the recipe, and prints a message for each unfinished repair, with its line and
+its count of pixels. It exits with 0 if there are none, and with 1 otherwise. `--steps` prints a
+line for each patch, in order, and it's an error if the system doesn't take them all. If either
+command stops with an error, the exit code is 2. If standard error can't be written, the messages
+are lost and the exit code still tells.
 
 **Your files.** Neither command saves until the system has said that the output is a different file
 from each one that was read, and neither changes files in any other way. That trusts the system to

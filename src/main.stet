@@ -56,6 +56,11 @@ fn read_photo(file: cli.File) -> Photo {
 }
 
 fn read_job(file: cli.File, photo: Photo) -> Job {
+  // A list that was read is refused only for the parser's mistake, and with that line's number.
+  claim if fails BadFile { reason, .. } {
+    any jobs.parse failed jobs.BadLine { line, .. } { reason.starts_with("line {line}: ") }
+  }
+
   jobs.parse(io.read(file.path()), photo.width, photo.height) catch jobs.BadLine(bad) {
     fail bad_file(file, "line {bad.line}: {bad.mistake.message}")
   }
@@ -168,6 +173,15 @@ fn write(photo_file: cli.File, repairs_file: cli.File, options: Write) -> u8 {
 }
 
 fn replay(photo_file: cli.File, recipe_file: cli.File, options: Replay) -> u8 {
+  // It succeeds just by saving a photo, after the old replay has accepted the recipe that was
+  // named.
+  claim if succeeds { result == 0 and io.save returned _ }
+  claim before io.save(out, _, _) {
+    out == options.out.path() and any io.read(path, _) returned bytes {
+      path == recipe_file.path() and Legacy.replay(recipe: bytes) returned _
+    }
+  }
+
   var photo = read_photo(photo_file)
   recipe = io.read(recipe_file.path())
   Legacy.replay(recipe, photo.width, photo.height, edit photo.pixels) catch refusal {
@@ -186,7 +200,16 @@ fn run(command: Command) -> u8 {
 }
 
 fn main() -> u8 {
+  // It runs the command that was given, on the files that were named, and exits with its code.
+  claim after cli.read<Command>(_, _, _, _, _) returned given {
+    match given {
+      :write(photo, repairs, options) => write(photo, repairs, options) called
+      :replay(photo, recipe, options) => replay(photo, recipe, options) called
+    }
+  }
+
   claim every write returned code { result == code }
+  claim every replay returned code { result == code }
   claim if write failed _ or replay failed _ { result == 2 }
 
   command = cli.read<Command>("patch-order") catch e { return cli.report(e) }
