@@ -36,6 +36,14 @@ test "a recipe that's damaged, or made for another photo, is refused" {
   expect replayed(recipe[..23]) fails :bad_length
   expect replayed(recipe + [0]) fails :bad_length
   expect replayed(Legacy.save(2, 4, [])) fails :wrong_size
+  expect replayed(Legacy.save(each(3, 5), 2, [])) fails :wrong_size
+  expect replayed(Legacy.save(4, each(1, 3), [])) fails :wrong_size
+}
+
+test "a patch with no width or no height is refused" {
+  var recipe = Legacy.save(4, 2, [patch(0, 0, 1, 1, from: (1, 0))])
+  recipe[each(16, 18)] = 0
+  expect replayed(recipe) fails :bad_patch
 }
 
 test "a patch that reaches outside the photo is refused" {
@@ -46,7 +54,10 @@ test "a patch that reaches outside the photo is refused" {
     patch(0, 0, 1, 2, from: (1, 1)),
     patch(65_534, 65_534, 65_535, 65_535, from: (0, 0)),
   )
+  inside = patch(0, 0, 1, 1, from: (1, 0))
   expect replayed(Legacy.save(4, 2, [outside])) fails :bad_patch
+  expect replayed(Legacy.save(4, 2, [inside, outside])) fails :bad_patch
+  expect replayed(Legacy.save(4, 2, [inside, outside, inside])) fails :bad_patch
 }
 
 test "a recipe with any byte changed is refused, or copies only the photo's pixels" {

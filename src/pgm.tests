@@ -9,6 +9,26 @@ test "a plain photo is read, with its comments" {
 
 test "a plain photo may end in a comment" { expect decode("P2 1 1 9 7 # 8").pixels == [7] }
 
+test "a comment ends at a CR too" { expect decode("P2 # scanned\r1 1 9\r7\r").pixels == [7] }
+
+test "a photo keeps its white level, which a pixel may reach and not pass" {
+  for white in 1..=255 {
+    for file in [
+      concat(["P5\n1 1\n{white}\n", [u8(white)]]),
+      concat(["P2\n1 1\n{white}\n{white}\n"]),
+    ] {
+      expect encode(decode(file)) == file
+    }
+
+    expect decode("P2 1 1 {white} {white + 1}") fails :too_bright
+  }
+}
+
+test "a plain photo's lines are no longer than PGM allows" (width: Side) {
+  photo = Photo { width, height: 1, white: 255, encoding: :plain, pixels: List.filled(width, 255) }
+  expect encode(photo).split('\n').all(line => line.size <= 70)
+}
+
 test "binary pixels may look like blanks or comments" {
   photo = decode(each("P5\n3 1\n255\n\n# ", "P5 3 1 255# white\n\n# "))
   expect photo.pixels == [10, 35, 32]

@@ -28,6 +28,15 @@ test "a wrong source is caught, whichever byte of its number differs" {
   expect not passes_on_flat_photo(saved([wrong, borrower]))
 }
 
+test "so is one that differs only in the fourth byte, in a full-size scan" {
+  choices = Choices(jobs.parse("repair 0,0 1x1 from 1,0", 4096, 4097))
+  photo = List.filled(4096 * 4097, u8(7))
+  for y in [0, 4096] {
+    recipe = Legacy.save(4096, 4097, [patch(0, 0, 1, 1, from: (1, y))])
+    expect passes(recipe, photo, choices, [Point { x: 0, y: 0 }]) == (y == 0)
+  }
+}
+
 test "a recipe that the old replay refuses doesn't pass" {
   expect not passes_on_flat_photo(saved([lender, borrower])[..30])
 }
