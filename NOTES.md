@@ -8,6 +8,9 @@
 - **What if only part of a repair has a clean source?** Here that part is written, the rest stays
   as it was, and the repair is reported. The other choice is to drop the whole repair, which would
   also hold up every repair that borrows from its good part.
+- **Does a recipe's length matter?** The spec sets no limit. Here no patch overlaps its own source,
+  and repairs that borrow from each other in a ring are written in passes, which can take a patch
+  for nearly every pixel. The other choice is to search for a shorter recipe, or refuse a long one.
 
 ## Rules that must always hold
 1. No patch copies a pixel that is still marked as damaged at that step.

@@ -29,11 +29,15 @@ tmp/main.foreign that has to stay beside it.
   sources go round in a circle. One that borrows from those pixels is *waiting*. Either way, only
   the pixels with no clean source are left out of the recipe.
 - The exit code is 0 if every repair is complete, 1 if the recipe was saved with some unfinished,
-  and 2 if a file or an argument couldn't be used.
+  and 2 if a file or an argument couldn't be used. A panic exits with 101, and running out of memory
+  with 102.
 
 Photos are 8-bit PGM files, binary or plain, of up to 65,535 pixels a side. legacy/recipe.h has the
-recipe format. A 24-megapixel scan with 10,000 repairs takes about 2 seconds and 450 MB. Allow 10 to
-30 bytes of memory for each pixel, and about 110 more for each patch.
+recipe format. Allow 10 to 30 bytes of memory for each pixel, and about 110 more for each patch. A
+24-megapixel scan with 10,000 repairs of up to 60 pixels a side takes about 2 seconds and 400 MB.
+Repairs that nearly all borrow from each other cost more: at up to 200 pixels a side they make 9.5
+million patches, in 8 seconds and 1.6 GB. Time also grows with the sum of the repairs' areas, even
+where later ones hide them, by about a second for every 3 billion pixels.
 
 ## What's proved
 **Reading the list.** The job has every repair and scratch that the list has, and no others, with
@@ -85,3 +89,5 @@ replay accepted them. That the check compares the pictures correctly is only tes
   saves.
 - That symbolic and hard links to an input are refused, on a simulated disk and on a real one, and
   that a crash or a failing disk leaves the old recipe or the new one.
+- That a full disk under `--steps` is reported, and that a standard stream is known by its other
+  names, on a real system.
