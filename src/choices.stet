@@ -4,14 +4,14 @@ import ./grid { Grid }
 import ./jobs { Job, Repair }
 
 pub spec fn is_requested(repairs: [Repair], x: Int, y: Int) -> Bool {
-  any repair in repairs { repair.patch.area.covers(x, y) }
+  any repair in repairs { repair.area.covers(x, y) }
 }
 
 // Whether the repair at `index` covers this pixel, and no later one does.
 pub spec fn is_last_choice(repairs: [Repair], index: Int, x: Int, y: Int) -> Bool {
   0 <= index < repairs.size
-    and repairs[index].patch.area.covers(x, y)
-    and every later in index + 1..repairs.size { not repairs[later].patch.area.covers(x, y) }
+    and repairs[index].area.covers(x, y)
+    and every later in index + 1..repairs.size { not repairs[later].area.covers(x, y) }
 }
 
 pub spec fn is_winner(repairs: [Repair], winner: u32?, x: Int, y: Int) -> Bool {
@@ -33,7 +33,7 @@ pub fn Choices.new(take job: Job) -> Choices {
   claim result.job == old job
 
   var winners = Grid<u32?>.filled(job.width, job.height, none)
-  for index, repair in job.repairs { winners.fill(repair.patch.area, u32(index)) }
+  for index, repair in job.repairs { winners.fill(repair.area, u32(index)) }
 
   Choices { job, winners }
 }
@@ -43,7 +43,7 @@ pub fn Choices.winner(self, point: Point) -> Size {
   @winners.at(point) else panic("the pixel is in a repair area")
 }
 
-// Returns the pixel that the restorer chose to copy here.
+// Returns the pixel that the restorer chose to copy here. That choice can't be open.
 pub fn Choices.source_of(self, point: Point) -> Point {
-  @job.repairs[@winner(point)].patch.source_of(point)
+  @job.repairs[@winner(point)].patch().source_of(point)
 }

@@ -1,6 +1,7 @@
 // What the restorer asks for, and the repair list that says it:
 //
 //     repair 10,20 8x3 from 10,30   # cover this area with the one of the same size at 10,30
+//     repair 70,20 4x4 from ?       # this one's source is still open
 //     scratch 40,5 1x60             # this is damaged too, so don't copy it
 import ./geometry { Coordinate, Length, Patch, Point, Rectangle }
 import ./list_format {
@@ -8,12 +9,22 @@ import ./list_format {
   says_scratch,
 }
 
-// `line` is where the list asks for it, which is how messages name it.
-pub data Repair { patch: Patch, line: Size }
+// `from` is none if the source is open. `line` is where the list asks for the repair, which is how
+// messages name it.
+pub data Repair { area: Rectangle, from: Point?, line: Size }
+
+// Returns the copy that a repair asks for. Its source can't be open.
+pub fn Repair.patch(self) -> Patch {
+  Patch { area: @area, from: @from else panic("the repair has a source") }
+}
+
+pub fn Repair.fits(self, width: Length, height: Length) -> Bool {
+  @area.fits(width, height) and (@from is none or @patch().fits(width, height))
+}
 
 // The repairs are in the order that the restorer chose them.
 pub data Job { width: Length, height: Length, repairs: List<Repair>, scratches: List<Rectangle> }
-  where every repair in repairs { repair.patch.fits(width, height) },
+  where every repair in repairs { repair.fits(width, height) },
     every scratch in scratches { scratch.fits(width, height) }
 
 pub table Mistake | message: Str {
@@ -28,7 +39,7 @@ pub table Mistake | message: Str {
 
 pub data BadLine { line: Size, mistake: Mistake }
 
-type Entry = blank | repair(Patch) | scratch(Rectangle)
+type Entry = blank | repair(Rectangle, from: Point?) | scratch(Rectangle)
 
 const byte_order_mark = "\u{feff}"
 
@@ -65,7 +76,7 @@ pub fn parse(list: [u8], width: Length, height: Length) -> Job {
     entry = parse_entry(text, width, height) catch mistake { fail BadLine { line, mistake } }
     match entry {
       :blank => {}
-      :repair(patch) => repairs.push(Repair { patch, line })
+      :repair(area, from) => repairs.push(Repair { area, from, line })
       :scratch(area) => scratches.push(area)
     }
   }
@@ -78,7 +89,7 @@ fn parse_entry(text: [u8], width: Length, height: Length) -> Entry {
   claim if succeeds {
     match result {
       :blank => says_nothing(text)
-      :repair(patch) => says_repair(text, patch)
+      :repair(area, from) => says_repair(text, area, from)
       :scratch(area) => says_scratch(text, area)
     }
   }
@@ -88,11 +99,12 @@ fn parse_entry(text: [u8], width: Length, height: Length) -> Entry {
   match uncommented.words().list() {
     [] => :blank
     ["scratch", corner, size] => :scratch(parse_area(corner, size, width, height))
+    ["repair", corner, size, "from", "?"] => :repair(parse_area(corner, size, width, height), none)
     ["repair", corner, size, "from", source] => {
       area = parse_area(corner, size, width, height)
       patch = Patch { area, from: parse_point(source, outside: :source_outside) }
       if not patch.source().fits(width, height) { fail Mistake.source_outside }
-      :repair(patch)
+      :repair(area, patch.from)
     }
     else => fail Mistake.bad_line
   }

@@ -1,4 +1,3 @@
-import ./helpers { patch }
 import ./model
 
 test "a list has repairs, scratches, comments and blank lines" {
@@ -6,9 +5,20 @@ test "a list has repairs, scratches, comments and blank lines" {
   expect parse(list, 10, 6) == Job {
     width: 10,
     height: 6,
-    repairs: [Repair { patch: patch(1, 2, 3, 4, from: (7, 0)), line: 3 }],
+    repairs: [
+      Repair {
+        area: Rectangle { x: 1, y: 2, width: 3, height: 4 },
+        from: Point { x: 7, y: 0 },
+        line: 3,
+      },
+    ],
     scratches: [Rectangle { x: 0, y: 5, width: 10, height: 1 }],
   }
+}
+
+test "a source may be left open" {
+  expect parse("repair 1,2 3x4 from ?# from 7,0", 10, 6).repairs
+    == [Repair { area: Rectangle { x: 1, y: 2, width: 3, height: 4 }, from: none, line: 1 }]
 }
 
 test "every scratch is kept, wherever it comes among the repairs" {
@@ -59,6 +69,10 @@ test "a mistake is reported with its line" {
     ("scratch 0 1x1", :bad_point),
     ("scratch -1,0 1x1", :bad_point),
     ("repair 0,0 1x1 from 1,1,1", :bad_point),
+    ("repair 0,0 1x1 from ??", :bad_point),
+    ("repair 0,0 1x1 from ?,1", :bad_point),
+    ("repair ? 1x1 from 1,1", :bad_point),
+    ("repair 9,0 2x1 from ?", :area_outside),
     ("scratch 0,0 1x", :bad_size),
     ("scratch 0,0 0x1", :empty_area),
     ("scratch 0,0 1x0", :empty_area),

@@ -1,6 +1,6 @@
 // What the bytes of a repair list say. The claims on `jobs.parse` hold it to these definitions, so
 // they mustn't call any of its code.
-import ./geometry { Patch, Rectangle }
+import ./geometry { Patch, Point, Rectangle }
 import ./jobs { Job, Repair }
 
 pub spec fn lines_of(list: [u8]) -> List<List<u8>> {
@@ -26,13 +26,17 @@ pub spec fn says_scratch(line: [u8], area: Rectangle) -> Bool {
   words.size == 3 and words[0] == "scratch" and says_area(words[1], words[2], area)
 }
 
-pub spec fn says_repair(line: [u8], patch: Patch) -> Bool {
+pub spec fn says_repair(line: [u8], area: Rectangle, from: Point?) -> Bool {
   words = words_of(line)
   words.size == 5
     and words[0] == "repair"
-    and says_area(words[1], words[2], patch.area)
+    and says_area(words[1], words[2], area)
     and words[3] == "from"
-    and says_pair(words[4], ',', patch.from.x, patch.from.y)
+    and if from is some(point) {
+      says_pair(words[4], ',', point.x, point.y)
+    } else {
+      words[4] == "?"
+    }
 }
 
 // Whether a line's comment has more to say after something that an editor may show as a new line.
@@ -49,7 +53,12 @@ pub spec fn is_valid(line: [u8], width: Int, height: Int) -> Bool {
   if hides_a_line(line) { return false }
   says_nothing(line)
     or (any area: Rectangle { says_scratch(line, area) and area.is_inside(width, height) })
-    or any patch: Patch { says_repair(line, patch) and patch.is_inside(width, height) }
+    or (any area: Rectangle {
+      says_repair(line, area, none) and area.is_inside(width, height)
+    })
+    or any patch: Patch {
+      says_repair(line, patch.area, patch.from) and patch.is_inside(width, height)
+    }
 }
 
 // Whether a job has just the repairs and scratches that a list has, with the repairs in its order.
@@ -62,7 +71,9 @@ pub spec fn loses_nothing(repairs: [Repair], scratches: [Rectangle], lines: [Lis
   every index, line in lines {
     says_nothing(line)
       or (any scratch in scratches { says_scratch(line, scratch) })
-      or any repair in repairs { repair.line == index + 1 and says_repair(line, repair.patch) }
+      or any repair in repairs {
+        repair.line == index + 1 and says_repair(line, repair.area, repair.from)
+      }
   }
 }
 
@@ -71,7 +82,8 @@ pub spec fn invents_nothing(repairs: [Repair], scratches: [Rectangle], lines: [L
     any line in lines { says_scratch(line, scratch) }
   })
     and (every repair in repairs {
-      1 <= repair.line <= lines.size and says_repair(lines[repair.line - 1], repair.patch)
+      1 <= repair.line <= lines.size
+        and says_repair(lines[repair.line - 1], repair.area, repair.from)
     })
     and every later in 0..repairs.size {
       every earlier in 0..later { repairs[earlier].line < repairs[later].line }

@@ -78,6 +78,28 @@ test "write names the unfinished repairs, and saves what can be done" with scena
   })
 }
 
+test "write treats an open source as a repair that can't be made" with scenarios {
+  with_photo(() => {
+    write_file("photo", "P2\n8 1\n9\n1 2 3 4 5 6 7 8\n")
+    write_file(
+      "list",
+      """
+        repair 0,0 2x1 from 6,0
+        repair 1,0 2x1 from ?
+        repair 4,0 1x1 from 2,0
+        repair 5,0 1x1 from ?
+        repair 5,0 1x1 from 7,0
+        """,
+    )
+    expect run_command("write photo list -o recipe --steps") == CommandResult {
+      exit_code: 1,
+      stdout: "line 1: 0,0 1x1 from 6,0\nline 5: 5,0 1x1 from 7,0\n",
+      stderr: "line 2 needs a source (2 pixels left)\n"
+        + "line 3 is waiting: it borrows from what line 2 can't repair (1 pixel left)\n",
+    }
+  })
+}
+
 // No two pixels have the same gray, so each shows where it came from.
 fn binary_photo(job: Job, origins: [Point]) -> List<u8> {
   pixels = origins.map(point => u8(point.y * job.width + point.x))

@@ -13,6 +13,7 @@ pub fn describe_unfinished(repair: Unfinished) -> Text {
   claim result.ends_with(" ({repair.pixels_left.with_noun("pixel")} left)")
 
   reason = match repair.cause {
+    :open => "needs a source"
     :scratch(point) => "needs a different source: it would copy the scratch at {point}"
     :circle(point) => "needs a different source: the sources of {point} go round in a circle"
     :waiting(line) => "is waiting: it borrows from what line {line} can't repair"

@@ -1,7 +1,7 @@
 // A slow and obvious version of the rules, which shares no logic with the program, and small
 // crowded jobs to try it on.
 import random
-import ./geometry { Patch, Point, Rectangle }
+import ./geometry { Point, Rectangle }
 import ./jobs { Job, Repair }
 
 pub fn random_job(seed: u64) -> Job {
@@ -12,20 +12,29 @@ pub fn random_job(seed: u64) -> Job {
   for line in 1..=rng.below(8) {
     area = random_area(edit rng, width, height)
     from = Point { x: rng.below(width - area.width + 1), y: rng.below(height - area.height + 1) }
-    repairs.push(Repair { patch: Patch { area, from }, line })
+    repairs.push(Repair { area, from, line })
   }
 
   // Half of the jobs have no scratch, so that long chains of repairs can be finished.
   scratch_count = if rng.below(2) == 0 { 0 } else { 1 + rng.below(4) }
   for _ in 0..scratch_count { scratches.push(random_area(edit rng, width, height)) }
+
+  // A third of the jobs leave some sources open.
+  if rng.below(3) == 0 {
+    for edit repair in repairs {
+      if rng.below(3) == 0 { repair.from = none }
+    }
+  }
+
   Job { width, height, repairs, scratches }
 }
 
 // Writes out a job whose repairs are on lines 1, 2, 3 and so on.
 pub fn list_for(job: Job) -> Text {
   var list = ""
-  for Repair { patch, .. } in job.repairs {
-    list.add("repair {area_text(patch.area)} from {patch.from.x},{patch.from.y}\n")
+  for Repair { area, from, .. } in job.repairs {
+    source = if from is some(point) { "{point.x},{point.y}" } else { "?" }
+    list.add("repair {area_text(area)} from {source}\n")
   }
 
   for scratch in job.scratches { list.add("scratch {area_text(scratch)}\n") }
@@ -41,7 +50,7 @@ pub fn roomy_job(seed: u64) -> Job {
     (width, height) = (1 + rng.below(3), 1 + rng.below(3))
     area = Rectangle { x: rng.below(14), y: rng.below(8), width, height }
     from = Point { x: rng.below(14), y: rng.below(8) }
-    repairs.push(Repair { patch: Patch { area, from }, line })
+    repairs.push(Repair { area, from, line })
   }
 
   Job { width: 16, height: 10, repairs, scratches: [] }
@@ -65,11 +74,15 @@ fn is_in(area: Rectangle, point: Point) -> Bool {
 }
 
 pub fn last_repair(job: Job, point: Point) -> Repair? {
-  try job.repairs.last_where(repair => is_in(repair.patch.area, point))
+  try job.repairs.last_where(repair => is_in(repair.area, point))
+}
+
+pub fn is_open(job: Job, point: Point) -> Bool {
+  last_repair(job, point) is some(repair) and repair.from is none
 }
 
 pub fn chosen_source(job: Job, point: Point) -> Point? {
-  Patch { area, from } = (try last_repair(job, point)).patch
+  Repair { area, from: some(from), .. } = try last_repair(job, point) else return none
   Point { x: from.x + (point.x - area.x), y: from.y + (point.y - area.y) }
 }
 
@@ -77,6 +90,7 @@ pub fn chosen_source(job: Job, point: Point) -> Point? {
 pub fn clean_origin(job: Job, start: Point) -> Point? {
   var point = start
   for _ in 0..=job.width * job.height {
+    if is_open(job, point) { return none }
     point = chosen_source(job, point) else {
       return if job.scratches.any(scratch => is_in(scratch, point)) { none } else { point }
     }

@@ -28,7 +28,7 @@ pub fn order(choices: Choices, repairable: [Point]) -> List<Step> {
   pieces.sort_by(piece => (places[piece.repair].group, piece.pass, places[piece.repair].turn))
   pieces.map(piece => {
     repair = choices.job.repairs[piece.repair]
-    from = repair.patch.source_of(piece.area.corner())
+    from = repair.patch().source_of(piece.area.corner())
     Step { patch: Patch { area: piece.area, from }, line: repair.line }
   })
 }

@@ -59,12 +59,15 @@ pub proof fn last_choice_shows(job: Job, patches: [Patch], index: Int, x: Int, y
   require copies_only_clean(job, patches), every patch in patches { follows_choices(job, patch) }
   require is_last_choice(job.repairs, index, x, y), is_patched(patches, x, y)
 
-  (area, from) = (job.repairs[index].patch.area, job.repairs[index].patch.from)
-  source_x = x - area.x + from.x
-  source_y = y - area.y + from.y
-  claim origin(patches, x, y) == origin(patches, source_x, source_y)
-  claim not is_damaged(job, patches, source_x, source_y)
+  repair = job.repairs[index]
+  claim repair.from is some(from) and {
+    (source_x, source_y) = (x - repair.area.x + from.x, y - repair.area.y + from.y)
+    origin(patches, x, y) == origin(patches, source_x, source_y)
+      and not is_damaged(job, patches, source_x, source_y)
+  }
 
+  from = repair.from else return
+  (source_x, source_y) = (x - repair.area.x + from.x, y - repair.area.y + from.y)
   earlier = patches[..patches.size - 1]
   last = patches[patches.size - 1]
   if is_patched(earlier, x, y) { last_choice_shows(job, earlier, index, x, y) }
@@ -93,7 +96,7 @@ pub proof fn nothing_is_left_unsaid(
 ) {
   require keeps_rules(job, patches, unfinished), is_requested(job.repairs, x, y)
   claim is_patched(patches, x, y) or any repair in job.repairs {
-    repair.patch.area.covers(x, y) and is_reported(unfinished, repair.line)
+    repair.area.covers(x, y) and is_reported(unfinished, repair.line)
   }
 
   some_choice_is_last(job.repairs, x, y)
@@ -103,7 +106,7 @@ proof fn some_choice_is_last(repairs: [Repair], x: Int, y: Int) {
   require is_requested(repairs, x, y)
   claim any index in 0..repairs.size { is_last_choice(repairs, index, x, y) }
 
-  if not repairs[repairs.size - 1].patch.area.covers(x, y) {
+  if not repairs[repairs.size - 1].area.covers(x, y) {
     some_choice_is_last(repairs[..repairs.size - 1], x, y)
   }
 }

@@ -3,7 +3,7 @@
 import ./choices { Choices, is_last_choice, is_requested }
 import ./geometry { Patch, Point, Rectangle }
 import ./grid { Grid }
-import ./jobs { Job }
+import ./jobs { Job, Repair }
 import ./tracing { Unfinished }
 
 pub spec fn is_marked(job: Job, x: Int, y: Int) -> Bool {
@@ -50,15 +50,16 @@ pub spec fn follows_choices(job: Job, patch: Patch) -> Bool {
     every x in patch.area.x..patch.area.x + patch.area.width {
       any index, repair in job.repairs {
         is_last_choice(job.repairs, index, x, y)
-          and patch.from.x - patch.area.x == repair.patch.from.x - repair.patch.area.x
-          and patch.from.y - patch.area.y == repair.patch.from.y - repair.patch.area.y
+          and repair.from is some(from)
+          and patch.from.x - patch.area.x == from.x - repair.area.x
+          and patch.from.y - patch.area.y == from.y - repair.area.y
       }
     }
   }
 }
 
-// A requested pixel is left only if its repair's line is reported, and its source is still damaged
-// after the last patch.
+// A requested pixel is left only if its repair's line is reported, and its source is open, or
+// still damaged after the last patch.
 pub spec fn reports_the_rest(job: Job, patches: [Patch], unfinished: [Unfinished]) -> Bool {
   every y in 0..job.height {
     every x in 0..job.width { is_accounted_for(job, patches, unfinished, x, y) }
@@ -73,10 +74,11 @@ pub spec fn is_accounted_for(
   y: Int,
 ) -> Bool {
   every index, repair in job.repairs {
-    Patch { area, from } = repair.patch
     if is_last_choice(job.repairs, index, x, y) and not is_patched(patches, x, y) {
       is_reported(unfinished, repair.line)
-        and is_damaged(job, patches, x - area.x + from.x, y - area.y + from.y)
+        and if repair.from is some(from) {
+          is_damaged(job, patches, x - repair.area.x + from.x, y - repair.area.y + from.y)
+        }
     }
   }
 }
@@ -178,7 +180,7 @@ fn marked_damage(job: Job) -> Grid<Bool> {
   claim shows_damage(result, job, [])
 
   var damage = Grid.filled(job.width, job.height, false)
-  areas = job.repairs.map(repair => repair.patch.area) + job.scratches
+  areas = job.repairs.map(repair => repair.area) + job.scratches
   for index, area in areas {
     invariant every y in 0..job.height {
       every x in 0..job.width {
@@ -229,14 +231,15 @@ fn is_chosen(choices: Choices, patch: Patch) -> Bool {
   every y in patch.area.y..patch.area.bottom() {
     every x in patch.area.x..patch.area.right() {
       choices.winners.rows[y][x] is some(winner)
-        and has_same_shift(patch, choices.job.repairs[winner].patch)
+        and has_same_shift(patch, choices.job.repairs[winner])
     }
   }
 }
 
-fn has_same_shift(first: Patch, second: Patch) -> Bool {
-  first.from.x - first.area.x == second.from.x - second.area.x
-    and first.from.y - first.area.y == second.from.y - second.area.y
+fn has_same_shift(patch: Patch, repair: Repair) -> Bool {
+  repair.from is some(from)
+    and patch.from.x - patch.area.x == from.x - repair.area.x
+    and patch.from.y - patch.area.y == from.y - repair.area.y
 }
 
 // Whether a pixel needs nothing more, or has been reported and has no clean source.
@@ -257,7 +260,7 @@ fn is_settled(
   if not damage.at(point) { return true }
   winner = choices.winners.at(point) else return true
   repair = choices.job.repairs[winner]
-  reported.has(repair.line) and damage.at(repair.patch.source_of(point))
+  reported.has(repair.line) and (repair.from is none or damage.at(repair.patch().source_of(point)))
 }
 
 // Returns the number of pixels that each repair has left.

@@ -52,6 +52,13 @@ test "it lets a pixel be left only if it's reported, and has no clean source" {
   expect not passes(list, [second, third], reported: [report(1, pixels_left: 2)])
 }
 
+test "it lets a repair with an open source be left if it's reported, and never be written" {
+  open = "repair 2,0 1x1 from 9,0\nrepair 2,0 1x1 from ?"
+  expect passes(open, [], reported: [report(2)])
+  expect not passes(open, [])
+  expect not passes(open, [third])
+}
+
 test "it refuses a report of a complete repair, or of a line that has none" {
   extra = report(each(3, 4, 99), pixels_left: each(0, 1))
   expect not passes(scratched, partial, reported: [report(1), report(2), extra])

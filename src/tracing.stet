@@ -1,10 +1,12 @@
 // Finds which pixels can be repaired. A pixel's source may be under repair too, so this follows
-// each chain of sources until it reaches a clean pixel or a scratch, or comes back to itself.
+// each chain of sources until it reaches a clean pixel, a scratch or an open source, or comes back
+// to itself.
 import ./choices { Choices }
 import ./geometry { Point }
 import ./grid { Grid }
 
 pub type Cause =
+  | open                 // It has no source yet.
   | scratch(Point)       // It copies this pixel, which is damaged and has no repair.
   | circle(Point)        // The sources of this pixel of its own lead back to that pixel.
   | waiting(line: Size)  // It borrows from a part of that repair which can't be made.
@@ -17,7 +19,7 @@ pub data Trace {
   unfinished: List<Unfinished>,
 }
 
-type State = clean | scratched | untraced | on_chain | stuck
+type State = clean | scratched | open | untraced | on_chain | stuck
 type Setback { pixels_left: Size = 0, cause: Cause? = none }
 
 type Tracer {
@@ -32,7 +34,9 @@ pub fn trace(choices: Choices) -> Trace {
   job = choices.job
   var states = Grid.filled(job.width, job.height, State.clean)
   for scratch in job.scratches { states.fill(scratch, :scratched) }
-  for repair in job.repairs { states.fill(repair.patch.area, :untraced) }
+  for repair in job.repairs {
+    states.fill(repair.area, if repair.from is none { :open } else { :untraced })
+  }
 
   var tracer = Tracer { choices, states, setbacks: List.filled(job.repairs.size, Setback {}) }
   for y in 0..job.height {
@@ -58,6 +62,7 @@ fn Tracer.follow(edit self, start: Point) {
     end = @choices.source_of(end)
   }
 
+  if @states.at(end) is :open { @give_up(end, :open) }
   var is_in_circle = @states.at(end) is :on_chain
   while @chain.pop() is some(point) {
     source = @choices.source_of(point)

@@ -33,6 +33,14 @@ test "a repair that both waits and copies a scratch is blamed for the scratch" {
     == Unfinished { line: 1, pixels_left: 2, cause: :scratch(at(5)) }
 }
 
+test "a repair with an open source can't be made, and one that borrows from it waits" {
+  expect unfinished("repair 0,0 2x1 from 3,0\nrepair 4,0 2x1 from ?\nrepair 9,0 1x1 from 5,0") == [
+    Unfinished { line: 1, pixels_left: 1, cause: :waiting(2) },
+    Unfinished { line: 2, pixels_left: 2, cause: :open },
+    Unfinished { line: 3, pixels_left: 1, cause: :waiting(2) },
+  ]
+}
+
 test "every pixel is repairable or counted as left, as the model says" {
   for seed in 0..2000 {
     job = model.random_job(u64(seed))
@@ -57,8 +65,9 @@ test "every pixel is repairable or counted as left, as the model says" {
 
 // These three are about a pixel that can't be repaired.
 fn is_cause(job: jobs.Job, point: Point, cause: Cause) -> Bool {
-  source = model.chosen_source(job, point) else return false
+  source = model.chosen_source(job, point) else return cause is :open
   match cause {
+    :open => false
     :scratch(pixel) => pixel == source and model.last_repair(job, source) is none
     :circle(pixel) => pixel == point and comes_back(job, point)
     :waiting(line) => model.last_repair(job, source)?.line == line
@@ -66,7 +75,7 @@ fn is_cause(job: jobs.Job, point: Point, cause: Cause) -> Bool {
 }
 
 fn is_at_fault(job: jobs.Job, point: Point) -> Bool {
-  source = model.chosen_source(job, point) else return false
+  source = model.chosen_source(job, point) else return true
   model.last_repair(job, source) is none or comes_back(job, point)
 }
 
