@@ -170,13 +170,13 @@ pub fn audit(choices: Choices, patches: [Patch], unfinished: [Unfinished]) -> Bo
   are_true(job, unfinished, count_left(choices, damage, proof_only(patches)), proof_only(patches))
 }
 
-spec fn shows_damage(damage: Grid<Bool>, job: Job, done: [Patch]) -> Bool {
+pub spec fn shows_damage(damage: Grid<Bool>, job: Job, done: [Patch]) -> Bool {
   damage.width == job.width and damage.height == job.height and every y in 0..job.height {
     every x in 0..job.width { damage.rows[y][x] == is_damaged(job, done, x, y) }
   }
 }
 
-fn marked_damage(job: Job) -> Grid<Bool> {
+pub fn marked_damage(job: Job) -> Grid<Bool> {
   claim shows_damage(result, job, [])
 
   var damage = Grid.filled(job.width, job.height, false)

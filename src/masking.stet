@@ -1,0 +1,61 @@
+// A photo as the search for a source sees it, with the grays of its marked pixels left out.
+import ./geometry { Length, Rectangle }
+import ./grid { Grid }
+import ./jobs { Job }
+import ./pgm { Photo, White }
+import ./rules
+
+// How far a rim reaches around an area, and so how far outside the photo the search may look.
+pub const margin = 2
+
+// This stands in for the gray of a pixel that's marked, or outside the photo.
+pub const hidden = -1
+
+pub type MaskedPhoto {
+  pub readonly width: Length,
+  pub readonly height: Length,
+  pub readonly white: White,
+  grays: List<List<i16>>,  // These have a hidden margin on every side.
+  runs: List<List<u16>>,   // For each pixel, how many in a row are unmarked, from it rightward.
+}
+
+pub fn MaskedPhoto.new(photo: Photo, job: Job) -> MaskedPhoto {
+  require photo.width == job.width, photo.height == job.height
+
+  marked = rules.marked_damage(job)
+  grays = List.filled_by(photo.height + 2 * margin, row => {
+    List.filled_by(photo.width + 2 * margin, column => {
+      visible_gray(photo, marked, column - margin, row - margin)
+    })
+  })
+
+  runs = marked.rows.map(row => unmarked_runs(row))
+  MaskedPhoto { width: photo.width, height: photo.height, white: photo.white, grays, runs }
+}
+
+fn visible_gray(photo: Photo, marked: Grid<Bool>, x: Int, y: Int) -> i16 {
+  is_visible = 0 <= x < photo.width and 0 <= y < photo.height and not marked.rows[y][x]
+  if is_visible { photo.pixels[y * photo.width + x] } else { hidden }
+}
+
+fn unmarked_runs(marked: [Bool]) -> List<u16> {
+  var runs = List.filled(marked.size, u16(0)), run: u16 = 0
+  for x in reverse 0..marked.size {
+    run = if marked[x] { 0 } else { run + 1 }
+    runs[x] = run
+  }
+
+  runs
+}
+
+// Returns the grays of `count` pixels, from x,y rightward. They may reach into the margin.
+pub fn MaskedPhoto.grays_from(self, x: Int, y: Int, count: Size) -> [i16] {
+  @grays[y + margin][x + margin..x + margin + count]
+}
+
+pub fn MaskedPhoto.gray_at(self, x: Int, y: Int) -> i16 { @grays[y + margin][x + margin] }
+
+// Whether an area of the photo has no marked pixel.
+pub fn MaskedPhoto.is_clean(self, area: Rectangle) -> Bool {
+  every y in area.y..area.bottom() { @runs[y][area.x] >= area.width }
+}
