@@ -3,6 +3,7 @@
 import random
 import ./geometry { Point, Rectangle }
 import ./jobs { Job, Repair }
+import ./pgm { Photo }
 
 pub fn random_job(seed: u64) -> Job {
   var rng = random.new(seed)
@@ -127,4 +128,74 @@ pub fn lenders(job: Job) -> Map<Int, Set<Int>> {
   }
 
   found
+}
+
+// A job with small repairs and room around them, so that most have many candidates.
+pub fn sparse_job(seed: u64) -> Job {
+  var rng = random.new(seed), repairs = List<Repair>(), scratches = List<Rectangle>()
+  for line in 1..=1 + rng.below(4) {
+    (width, height) = (1 + rng.below(3), 1 + rng.below(3))
+    area = Rectangle { x: rng.below(15 - width), y: rng.below(11 - height), width, height }
+    from = Point { x: rng.below(15 - width), y: rng.below(11 - height) }
+    repairs.push(Repair { area, from: if rng.below(2) == 0 { none } else { from }, line })
+  }
+
+  for _ in 0..rng.below(3) { scratches.push(random_area(edit rng, 14, 10)) }
+  Job { width: 14, height: 10, repairs, scratches }
+}
+
+// A low white level makes ties common.
+pub fn random_photo(job: Job, seed: u64) -> Photo {
+  var rng = random.new(~seed)
+  white = [1, 3, 255][rng.below(3)]
+  pixels = List.filled_by(job.width * job.height, _ => u8(rng.below(white + 1)))
+  Photo { width: job.width, height: job.height, white, encoding: :binary, pixels }
+}
+
+pub fn is_marked(job: Job, point: Point) -> Bool {
+  last_repair(job, point) is not none or job.scratches.any(scratch => is_in(scratch, point))
+}
+
+// Counts the columns or rows that lie between two stretches of the same length.
+fn count_between(first: Int, second: Int, length: Int) -> Int {
+  var count = 0
+  for _ in min(first, second) + length..max(first, second) { count += 1 }
+  count
+}
+
+// Returns the winning candidate, its total and the rim's number of pixels.
+pub fn best_source(photo: Photo, job: Job, repair: Repair, within: Int) -> (Point, Int, Int)? {
+  area = repair.area
+  start = repair.from else Point { x: area.x, y: area.y }
+  (marked, unmarked) = (
+    points(job).filter(point => is_marked(job, point)),
+    points(job).filter(point => not is_marked(job, point)),
+  )
+  grays = Map.of(unmarked, point => {
+    ((Int(point.x), Int(point.y)), Int(photo.pixels[point.y * job.width + point.x]))
+  })
+
+  rim = unmarked.filter(point => {
+    -2 <= point.x - area.x < area.width + 2 and -2 <= point.y - area.y < area.height + 2
+  })
+
+  candidates = points(job).filter(corner => {
+    corner.x + area.width <= job.width
+      and corner.y + area.height <= job.height
+      and count_between(start.x, corner.x, area.width) <= within
+      and count_between(start.y, corner.y, area.height) <= within
+      and not marked.any(point => is_in(Rectangle { ..area, x: corner.x, y: corner.y }, point))
+  })
+
+  ranks = candidates.map(corner => {
+    total = rim.sum(point => {
+      other = grays.get((corner.x + point.x - area.x, corner.y + point.y - area.y))
+      if other is some(gray) { (grays[(point.x, point.y)] - gray).abs() } else { photo.white }
+    })
+
+    (total, (corner.x - start.x).pow(2) + (corner.y - start.y).pow(2), corner.y, corner.x)
+  })
+
+  (total, _, y, x) = try ranks.sorted().first()
+  (Point { x, y }, total, rim.size)
 }
