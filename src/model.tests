@@ -113,6 +113,22 @@ pub fn pixels_written(job: Job, repair: Repair) -> List<Point> {
   own_pixels(job, repair).filter(point => clean_origin(job, point) is not none)
 }
 
+// Whether a pixel that can't be repaired has its own repair's source to blame.
+pub fn is_at_fault(job: Job, point: Point) -> Bool {
+  source = chosen_source(job, point) else return true
+  last_repair(job, source) is none or comes_back(job, point)
+}
+
+pub fn comes_back(job: Job, start: Point) -> Bool {
+  var point = start
+  for _ in 0..job.width * job.height {
+    point = chosen_source(job, point) else return false
+    if point == start { return true }
+  }
+
+  false
+}
+
 // For each repair's line, returns the lines of those that it borrows from, directly or not.
 pub fn lenders(job: Job) -> Map<Int, Set<Int>> {
   var found = Map<Int, Set<Int>>()

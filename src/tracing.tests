@@ -57,34 +57,21 @@ test "every pixel is repairable or counted as left, as the model says" {
       for report in reports {
         expect report.cause != :waiting(repair.line)
         expect left.any(point => is_cause(job, point, report.cause))
-        if report.cause is :waiting(_) { expect not left.any(point => is_at_fault(job, point)) }
+        if report.cause is :waiting(_) {
+          expect not left.any(point => model.is_at_fault(job, point))
+        }
       }
     }
   }
 }
 
-// These three are about a pixel that can't be repaired.
+// The pixel has to be one that can't be repaired.
 fn is_cause(job: jobs.Job, point: Point, cause: Cause) -> Bool {
   source = model.chosen_source(job, point) else return cause is :open
   match cause {
     :open => false
     :scratch(pixel) => pixel == source and model.last_repair(job, source) is none
-    :circle(pixel) => pixel == point and comes_back(job, point)
+    :circle(pixel) => pixel == point and model.comes_back(job, point)
     :waiting(line) => model.last_repair(job, source)?.line == line
   }
-}
-
-fn is_at_fault(job: jobs.Job, point: Point) -> Bool {
-  source = model.chosen_source(job, point) else return true
-  model.last_repair(job, source) is none or comes_back(job, point)
-}
-
-fn comes_back(job: jobs.Job, start: Point) -> Bool {
-  var point = start
-  for _ in 0..job.width * job.height {
-    point = model.chosen_source(job, point) else return false
-    if point == start { return true }
-  }
-
-  false
 }
