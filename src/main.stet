@@ -1,4 +1,5 @@
 // patch-order write PHOTO REPAIRS --out FILE [--steps]
+// patch-order suggest PHOTO REPAIRS --out FILE [--within N]
 // patch-order replay PHOTO RECIPE --out FILE
 import cli
 import io
@@ -6,19 +7,27 @@ import system
 import ./jobs { Job }
 import ./legacy { Legacy }
 import ./list_format
+import ./matching { Reach }
 import ./messages
 import ./pgm { Photo }
 import ./planning
 import ./rehearsal
+import ./suggesting
 
 // Orders and divides a photo's repairs so that none of them copies a scratch.
 type Command =
-  | write(photo: cli.File, repairs: cli.File, Write)   // turn a repair list into a recipe
-  | replay(photo: cli.File, recipe: cli.File, Replay)  // apply a recipe with the old replay
+  | write(photo: cli.File, repairs: cli.File, Write)      // turn a repair list into a recipe
+  | suggest(photo: cli.File, repairs: cli.File, Suggest)  // find sources for repairs that need one
+  | replay(photo: cli.File, recipe: cli.File, Replay)     // apply a recipe with the old replay
 
 data Write {
   out: cli.File,  // where to save the recipe
   steps: Bool,    // list the recipe's patches
+}
+
+data Suggest {
+  out: cli.File,      // where to save the new list
+  reach: Reach = 32,  // the most columns or rows between a repair's old source and its new one
 }
 
 data Replay {
@@ -27,6 +36,7 @@ data Replay {
 
 Command is cli.Cli
 Write is cli.Cli { out as "-o --out FILE" }
+Suggest is cli.Cli { out as "-o --out FILE", reach as "--within N" }
 Replay is cli.Cli { out as "-o --out FILE" }
 
 // No command overwrites a file that it has read, under any name. It reads nothing after it saves,
@@ -55,13 +65,13 @@ fn read_photo(file: cli.File) -> Photo {
   }
 }
 
-fn read_job(file: cli.File, photo: Photo) -> Job {
+fn parse_job(file: cli.File, list: [u8], photo: Photo) -> Job {
   // A list that was read is refused only for the parser's mistake, and with that line's number.
   claim if fails BadFile { reason, .. } {
     any jobs.parse failed jobs.BadLine { line, .. } { reason.starts_with("line {line}: ") }
   }
 
-  jobs.parse(io.read(file.path()), photo.width, photo.height) catch jobs.BadLine(bad) {
+  jobs.parse(list, photo.width, photo.height) catch jobs.BadLine(bad) {
     fail bad_file(file, "line {bad.line}: {bad.mistake.message}")
   }
 }
@@ -77,9 +87,15 @@ fn save(out: cli.File, contents: [u8], inputs: [cli.File]) {
 }
 
 // Refuses an output that's the same file as a stream which will be printed to.
-fn check_apart(out: cli.File, stream: Path) {
+fn check_apart(out: cli.File, stream: Path, reason: Str) {
   if io.is_same_file(out.path(), stream) and not io.is_same_file(out.path(), nowhere()) {
-    fail bad_file(out, "the steps or messages would be printed into the recipe")
+    fail bad_file(out, reason)
+  }
+}
+
+fn flush_output() {
+  if Stdout.flush() is :failed(reason) {
+    fail BadFile { name: "standard output", reason: "{reason}" }
   }
 }
 
@@ -157,19 +173,34 @@ fn write(photo_file: cli.File, repairs_file: cli.File, options: Write) -> u8 {
   claim never uses files except [files.read, io.save]
 
   photo = read_photo(photo_file)
-  plan = planning.plan(read_job(repairs_file, photo), photo.pixels)
-  if options.steps { check_apart(options.out, standard_output()) }
-  if not plan.unfinished.is_empty() { check_apart(options.out, standard_error()) }
+  list = io.read(repairs_file.path())
+  plan = planning.plan(parse_job(repairs_file, list, photo), photo.pixels)
+  clash = "the steps or messages would be printed into the recipe"
+  if options.steps { check_apart(options.out, standard_output(), clash) }
+  if not plan.unfinished.is_empty() { check_apart(options.out, standard_error(), clash) }
   save(options.out, plan.recipe, inputs: [photo_file, repairs_file])
   for repair in plan.unfinished { io.print_error(messages.describe_unfinished(repair)) }
   if options.steps {
     for step in plan.steps { Console.print(messages.describe_step(step)) }
-    if Stdout.flush() is :failed(reason) {
-      fail BadFile { name: "standard output", reason: "{reason}" }
-    }
+    flush_output()
   }
 
   if plan.unfinished.is_empty() { 0 } else { 1 }
+}
+
+// Returns 1 if any repair in the new list is unfinished.
+fn suggest(photo_file: cli.File, repairs_file: cli.File, options: Suggest) -> u8 {
+  photo = read_photo(photo_file)
+  list = io.read(repairs_file.path())
+  revision = suggesting.revise(list, parse_job(repairs_file, list, photo), photo, options.reach)
+  clash = "the sources or messages would be printed into the new list"
+  if not revision.suggestions.is_empty() { check_apart(options.out, standard_output(), clash) }
+  if not revision.unfinished.is_empty() { check_apart(options.out, standard_error(), clash) }
+  save(options.out, revision.list, inputs: [photo_file, repairs_file])
+  for repair in revision.unfinished { io.print_error(messages.describe_unfinished(repair)) }
+  for suggestion in revision.suggestions { Console.print(messages.describe_suggestion(suggestion)) }
+  flush_output()
+  if revision.unfinished.is_empty() { 0 } else { 1 }
 }
 
 fn replay(photo_file: cli.File, recipe_file: cli.File, options: Replay) -> u8 {
@@ -195,6 +226,7 @@ fn replay(photo_file: cli.File, recipe_file: cli.File, options: Replay) -> u8 {
 fn run(command: Command) -> u8 {
   match command {
     :write(photo, repairs, options) => write(photo, repairs, options)
+    :suggest(photo, repairs, options) => suggest(photo, repairs, options)
     :replay(photo, recipe, options) => replay(photo, recipe, options)
   }
 }
@@ -204,13 +236,15 @@ fn main() -> u8 {
   claim after cli.read<Command>(_, _, _, _, _) returned given {
     match given {
       :write(photo, repairs, options) => write(photo, repairs, options) called
+      :suggest(photo, repairs, options) => suggest(photo, repairs, options) called
       :replay(photo, recipe, options) => replay(photo, recipe, options) called
     }
   }
 
   claim every write returned code { result == code }
+  claim every suggest returned code { result == code }
   claim every replay returned code { result == code }
-  claim if write failed _ or replay failed _ { result == 2 }
+  claim if write failed _ or suggest failed _ or replay failed _ { result == 2 }
 
   command = cli.read<Command>("patch-order") catch e { return cli.report(e) }
   run(command) catch failure {

@@ -1,10 +1,16 @@
-// What the restorer is told about a recipe.
+// What the restorer is told about a recipe or a new list.
 import ./ordering { Step }
+import ./suggesting { Suggestion }
 import ./tracing { Unfinished }
 
 pub fn describe_step(step: Step) -> Text {
   area = step.patch.area
   "line {step.line}: {area.corner()} {area.width}x{area.height} from {step.patch.from}"
+}
+
+pub fn describe_suggestion(suggestion: Suggestion) -> Text {
+  fit = if suggestion.source.mismatch() is some(mean) { "mismatch {mean}" } else { "no rim" }
+  "line {suggestion.line}: from {suggestion.source.from} ({fit})"
 }
 
 pub fn describe_unfinished(repair: Unfinished) -> Text {
