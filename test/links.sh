@@ -34,6 +34,10 @@ for form in %s.symbolic %s.chain %s.hard folder/up/%s folder/../%s; do
   expect_refused write photo list -o "$list"
   expect_refused write "$photo" list -o photo
   expect_refused write photo "$list" -o list
+  expect_refused suggest photo list -o "$photo"
+  expect_refused suggest photo list -o "$list"
+  expect_refused suggest "$photo" list -o photo
+  expect_refused suggest photo "$list" -o list
   expect_refused replay photo recipe -o "$photo"
   expect_refused replay photo recipe -o "$recipe"
   expect_refused replay "$photo" recipe -o photo

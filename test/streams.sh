@@ -50,3 +50,31 @@ diff err unfinished.err
 code=0
 "$PROGRAM" write photo unfinished -o /dev/null --steps > /dev/null 2>&1 || code=$?
 test "$code" = 1
+
+# `suggest` keeps the same rules. Only the first of these repairs has a candidate.
+printf 'repair 0,0 1x1 from ?\nrepair 4,0 6x3 from ?\n' > open
+"$PROGRAM" suggest photo open -o open.new > open.out 2> open.err || test $? = 1
+code=0
+"$PROGRAM" suggest photo open -o new > /dev/full 2> err || code=$?
+test "$code" = 2
+{ cat open.err; echo 'patch-order: standard output: the disk is full'; } | diff - err
+cmp new open.new
+
+# The first list would print only a source, and the second only a message.
+head -n 1 open > found
+tail -n 1 open > stuck
+for out in /dev/stdout /dev/stderr /dev/fd/1 link both; do
+  for list in found stuck; do
+    code=0
+    "$PROGRAM" suggest photo $list -o $out > both 2>&1 || code=$?
+    test "$code" = 2
+    echo "patch-order: $out: the sources or messages would be printed into the new list" |
+      diff - both
+  done
+done
+
+"$PROGRAM" suggest photo complete -o /dev/stdout 2>&1 | cmp - complete
+"$PROGRAM" suggest photo stuck -o /dev/stdout 2> err | cmp - stuck
+diff - err <<'END'
+line 1 needs a source (18 pixels left)
+END
