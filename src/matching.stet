@@ -83,7 +83,7 @@ simd fn score_row(
     others = photo.grays_from(point.x + across, point.y + down, count)
     for at in 0..count {
       other = others[at]
-      totals[at] += if other == hidden { u32(photo.white) } else { u32((Int(gray) - other).abs()) }
+      totals[at] += if other == hidden { u32(photo.white) } else { u32((i32(gray) - other).abs()) }
     }
   }
 
