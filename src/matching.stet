@@ -2,6 +2,7 @@
 import ./geometry { Length, Point, Rectangle, max_side }
 import ./jobs { Repair }
 import ./masking { MaskedPhoto, hidden, margin }
+import ./match_rules { is_best, is_no_better, is_scored, rim_above, score, visible_in_row }
 
 // The most columns or rows that may lie between where a search starts and a candidate.
 pub type Reach = Int where 0 <= it <= max_side
@@ -11,12 +12,21 @@ pub data Match { from: Point, total: Size, rim_size: Size }
 
 // Returns the rim's mean score, with halves rounded up, or none if the rim is empty.
 pub fn Match.mismatch(self) -> Int? {
+  claim (result is none) == (@rim_size == 0)
+  claim if result is some(mean) {
+    (2 * mean - 1) * @rim_size <= 2 * @total < (2 * mean + 1) * @rim_size
+  }
+
   if @rim_size == 0 { return none }
   (2 * @total + @rim_size) / (2 * @rim_size)
 }
 
 // Returns none if there's no candidate. The repair's area has to be marked in the photo.
 pub fn best_source(photo: MaskedPhoto, repair: Repair, reach: Reach) -> Match? {
+  spec original = photo.original
+  spec job = photo.job
+  claim is_best(original, job, repair, reach, result)
+
   area = repair.area
   start = repair.from else area.corner()
   (left, right) = positions(start.x, area.width, photo.width, reach)
@@ -24,14 +34,59 @@ pub fn best_source(photo: MaskedPhoto, repair: Repair, reach: Reach) -> Match? {
   rim = rim_of(photo, area)
   var best: Match? = none
   for y in top..bottom {
+    invariant if best is some(found) {
+      is_scored(original, job, repair, reach, found) and found.from.y < y
+    }
+
+    invariant every row in 0..y {
+      every x in 0..job.width { is_no_better(original, job, repair, reach, best, x, row) }
+    }
+
     // Scoring is the slow part, so it skips the ends of the row that have no candidate.
     var first = left, end = right
-    while first < end and not photo.is_clean(Rectangle { ..area, x: first, y }) { first += 1 }
-    while first < end and not photo.is_clean(Rectangle { ..area, x: end - 1, y }) { end -= 1 }
+    while first < end and not photo.is_clean(Rectangle { ..area, x: first, y }) {
+      invariant left <= first, every x in left..first { not match_rules.is_clean(job, area, x, y) }
+
+      first += 1
+    }
+
+    while first < end and not photo.is_clean(Rectangle { ..area, x: end - 1, y }) {
+      invariant end <= right, every x in end..right { not match_rules.is_clean(job, area, x, y) }
+
+      end -= 1
+    }
+
     if first == end { continue }
 
     for offset, total in score_row(photo, rim, first - area.x, y - area.y, count: end - first) {
+      invariant if best is some(found) {
+        is_scored(original, job, repair, reach, found)
+          and (found.from.y < y or found.from.y == y and found.from.x < first + offset)
+      }
+
+      invariant every row in 0..y {
+        every x in 0..job.width { is_no_better(original, job, repair, reach, best, x, row) }
+      }
+
+      invariant every x in 0..first + offset {
+        is_no_better(original, job, repair, reach, best, x, y)
+      }
+
       rival = Match { from: Point { x: first + offset, y }, total, rim_size: rim.size }
+      prove total == match_rules.total(original, job, area, first + offset, y)
+      prove if best is some(leader) and not beats(rival, leader, start) {
+        match_rules.holds_against(original, job, repair, leader, first + offset, y)
+      }
+
+      prove every row in 0..job.height {
+        every x in 0..job.width {
+          if is_no_better(original, job, repair, reach, best, x, row)
+              and (if best is some(leader) { beats(rival, leader, start) }) {
+            is_no_better(original, job, repair, reach, rival, x, row)
+          }
+        }
+      }
+
       if best is some(leader) and not beats(rival, leader, start) { continue }
       if photo.is_clean(Rectangle { ..area, x: first + offset, y }) { best = rival }
     }
@@ -56,16 +111,32 @@ fn squared_distance(a: Point, b: Point) -> Int {
   (a.x - b.x) * (a.x - b.x) + (a.y - b.y) * (a.y - b.y)
 }
 
+spec fn pairs(points: [Point]) -> List<(Int, Int)> {
+  points.map(point => (Int(point.x), Int(point.y)))
+}
+
 // The area's own pixels are marked, so that leaves just those of the frame around it.
 fn rim_of(photo: MaskedPhoto, area: Rectangle) -> List<Point> {
+  claim pairs(result) == match_rules.rim(photo.job, area)
+  claim every point in result { match_rules.is_visible(photo.job, point.x, point.y) }
+
   var rim = List<Point>()
   for y in area.y - margin..area.bottom() + margin {
+    invariant pairs(rim) == rim_above(photo.job, area, y)
+
     for x in area.x - margin..area.right() + margin {
+      invariant pairs(rim)
+        == rim_above(photo.job, area, y) + visible_in_row(photo.job, y, area.x - 2, x)
+
       if photo.gray_at(x, y) != hidden { rim.push(Point { x, y }) }
     }
   }
 
   rim
+}
+
+spec fn total_of(photo: MaskedPhoto, rim: [Point], across: Int, down: Int) -> Int {
+  pairs(rim).sum(pixel => score(photo.original, photo.job, pixel, across, down))
 }
 
 // Returns the totals of `count` rectangles in a row, of which the first is this far across and down
@@ -77,11 +148,29 @@ simd fn score_row(
   down: Int,
   count: Size,
 ) -> List<u32> {
+  proved require every point in rim { match_rules.is_visible(photo.job, point.x, point.y) }
+  claim result.size == count,
+    every at, total in result { total == total_of(photo, rim, across + at, down) }
+
   var totals = List.filled(count, u32(0))
-  for point in rim {
+  for done, point in rim {
+    invariant totals.size == count,
+      every at, total in totals { total == total_of(photo, rim[..done], across + at, down) }
+
     gray = photo.gray_at(point.x, point.y)
     others = photo.grays_from(point.x + across, point.y + down, count)
     for at in 0..count {
+      invariant totals.size == count,
+        every column, total in totals {
+          total
+            == total_of(photo, rim[..done], across + column, down)
+              + if column < at {
+                score(photo.original, photo.job, (point.x, point.y), across + column, down)
+              } else {
+                0
+              }
+        }
+
       other = others[at]
       totals[at] += if other == hidden { u32(photo.white) } else { u32((i32(gray) - other).abs()) }
     }
