@@ -20,6 +20,7 @@ pub spec fn Plan.is_right_for(self, job: Job) -> Bool {
 // No job should fail either check, so a failure is a bug, and panics before anything is saved.
 pub fn plan(job: Job, photo: [u8]) -> Plan {
   claim result.is_right_for(job)
+  claim result.unfinished == tracing.unfinished_in(job)
   claim rehearsal.passes(recipe: result.recipe, photo: photo) returned true
   claim rehearsal.was_replayed(result.recipe, job)
 

@@ -4,6 +4,7 @@
 import ./choices { Choices }
 import ./geometry { Point }
 import ./grid { Grid }
+import ./jobs { Job }
 
 pub type Cause =
   | open                 // It has no source yet.
@@ -52,6 +53,8 @@ pub fn trace(choices: Choices) -> Trace {
 
   Trace { repairable: take tracer.repairable, unfinished }
 }
+
+pub fn unfinished_in(job: Job) -> List<Unfinished> { trace(Choices(job)).unfinished }
 
 // Settles every pixel on the chain that begins at `start`, from its far end.
 fn Tracer.follow(edit self, start: Point) {
