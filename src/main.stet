@@ -190,6 +190,51 @@ fn write(photo_file: cli.File, repairs_file: cli.File, options: Write) -> u8 {
 
 // Returns 1 if any repair in the new list is unfinished.
 fn suggest(photo_file: cli.File, repairs_file: cli.File, options: Suggest) -> u8 {
+  // What's saved is the revision of the list that was named, for the photo that was named.
+  claim suggesting.revise.calls.size <= 1
+  claim before io.save(out, contents, _) {
+    out == options.out.path() and any suggesting.revise(list, job, photo, reach) returned revision {
+      contents == revision.list
+        and reach == options.reach
+        and (any io.read(path, _) returned bytes { path == repairs_file.path() and bytes == list })
+        and was_read(job, photo.pixels, photo_file, repairs_file)
+        and any read_photo(file) returned decoded { file == photo_file and decoded == photo }
+    }
+  }
+
+  // Each unfinished repair and each source is printed once and in order, and nothing else is.
+  claim before io.print_error(message) {
+    any suggesting.revise(_, _, _, _) returned revision {
+      revision.unfinished.get(io.print_error.calls.size) is some(repair)
+        and message == messages.describe_unfinished(repair)
+    }
+  }
+
+  claim before Console.print(text) {
+    any suggesting.revise(_, _, _, _) returned revision {
+      revision.suggestions.get(Console.print.calls.size) is some(suggestion)
+        and text == messages.describe_suggestion(suggestion)
+    }
+  }
+
+  claim if succeeds {
+    io.save returned _ and any suggesting.revise(_, _, _, _) returned revision {
+      io.print_error.calls.size == revision.unfinished.size
+        and Console.print.calls.size == revision.suggestions.size
+        and result == if revision.unfinished.is_empty() { 0 } else { 1 }
+    }
+  }
+
+  claim if succeeds {
+    after Console.print(_) returned _ { Stdout.flush returned :done }
+  }
+
+  // Nothing is printed into the new list.
+  claim before Console.print(_) { was_apart(options.out.path(), standard_output()) }
+  claim before io.print_error(_) { was_apart(options.out.path(), standard_error()) }
+
+  claim never uses files except [files.read, io.save]
+
   photo = read_photo(photo_file)
   list = io.read(repairs_file.path())
   revision = suggesting.revise(list, parse_job(repairs_file, list, photo), photo, options.reach)
@@ -197,8 +242,18 @@ fn suggest(photo_file: cli.File, repairs_file: cli.File, options: Suggest) -> u8
   if not revision.suggestions.is_empty() { check_apart(options.out, standard_output(), clash) }
   if not revision.unfinished.is_empty() { check_apart(options.out, standard_error(), clash) }
   save(options.out, revision.list, inputs: [photo_file, repairs_file])
-  for repair in revision.unfinished { io.print_error(messages.describe_unfinished(repair)) }
-  for suggestion in revision.suggestions { Console.print(messages.describe_suggestion(suggestion)) }
+  for done, repair in revision.unfinished {
+    invariant io.print_error.calls.size == done
+
+    io.print_error(messages.describe_unfinished(repair))
+  }
+
+  for done, suggestion in revision.suggestions {
+    invariant Console.print.calls.size == done
+
+    Console.print(messages.describe_suggestion(suggestion))
+  }
+
   flush_output()
   if revision.unfinished.is_empty() { 0 } else { 1 }
 }

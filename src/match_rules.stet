@@ -146,9 +146,10 @@ pub proof fn best_ignores_marked_grays(
   second_best: Match?,
 ) {
   require look_alike(first, second, job)
-  require is_best(first, job, repair, reach, first_best),
-    is_best(second, job, repair, reach, second_best)
-  claim first_best == second_best
+  claim if is_best(first, job, repair, reach, first_best)
+      and is_best(second, job, repair, reach, second_best) {
+    first_best == second_best
+  }
 
   if first_best is some(found) {
     total_ignores_marked_grays(first, second, job, repair.area, found.from)

@@ -88,7 +88,7 @@ pub spec fn is_reported(unfinished: [Unfinished], line: Int) -> Bool {
 }
 
 // Whether a pixel belongs to the repair at `index`, and no patch writes it.
-spec fn is_left(job: Job, patches: [Patch], index: Int, x: Int, y: Int) -> Bool {
+pub spec fn is_left(job: Job, patches: [Patch], index: Int, x: Int, y: Int) -> Bool {
   is_last_choice(job.repairs, index, x, y) and not is_patched(patches, x, y)
 }
 
@@ -123,6 +123,16 @@ pub spec fn keeps_rules(job: Job, patches: [Patch], unfinished: [Unfinished]) ->
     and every patch in patches { follows_choices(job, patch) }
     and reports_the_rest(job, patches, unfinished)
     and reports_truly(job, patches, unfinished)
+}
+
+// A repair is reported only if one of its own pixels is left.
+pub proof fn a_report_has_a_pixel(job: Job, patches: [Patch], unfinished: [Unfinished], line: Int) {
+  require reports_truly(job, patches, unfinished), is_reported(unfinished, line)
+  claim any index, repair in job.repairs {
+    repair.line == line and any y in 0..job.height {
+      any x in 0..job.width { is_left(job, patches, index, x, y) }
+    }
+  }
 }
 
 // Steps through the patches with a map of the damage.

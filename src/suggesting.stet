@@ -27,7 +27,7 @@ pub spec fn is_in_need(reports: [Unfinished], repair: Repair) -> Bool {
   }
 }
 
-spec fn is_suggested(suggestions: [Suggestion], repair: Repair) -> Bool {
+pub spec fn is_suggested(suggestions: [Suggestion], repair: Repair) -> Bool {
   any suggestion in suggestions { suggestion.line == repair.line }
 }
 
