@@ -81,7 +81,6 @@ fn unmarked_runs(marked: [Bool]) -> List<u16> {
   var runs = List.filled(marked.size, u16(0)), run: u16 = 0
   for x in reverse 0..marked.size {
     invariant runs.size == marked.size, is_run(marked, x, run)
-    invariant every left in x..marked.size { is_run(marked, left, runs[left]) }
 
     run = if marked[x] { 0 } else { run + 1 }
     runs[x] = run

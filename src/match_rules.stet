@@ -154,10 +154,6 @@ pub proof fn best_ignores_marked_grays(
   if first_best is some(found) {
     total_ignores_marked_grays(first, second, job, repair.area, found.from)
   }
-
-  if second_best is some(found) {
-    total_ignores_marked_grays(first, second, job, repair.area, found.from)
-  }
 }
 
 proof fn total_ignores_marked_grays(

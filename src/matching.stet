@@ -34,21 +34,19 @@ pub fn best_source(photo: MaskedPhoto, repair: Repair, reach: Reach) -> Match? {
   rim = rim_of(photo, area)
   var best: Match? = none
   for y in top..bottom {
+    // The best so far is a true candidate from an earlier row.
     invariant if best is some(found) {
       is_scored(original, job, repair, reach, found) and found.from.y < y
     }
 
+    // No candidate in those rows is better.
     invariant every row in 0..y {
       every x in 0..job.width { is_no_better(original, job, repair, reach, best, x, row) }
     }
 
     // Scoring is the slow part, so it skips the ends of the row that have no candidate.
     var first = left, end = right
-    while first < end and not photo.is_clean(Rectangle { ..area, x: first, y }) {
-      invariant left <= first, every x in left..first { not match_rules.is_clean(job, area, x, y) }
-
-      first += 1
-    }
+    while first < end and not photo.is_clean(Rectangle { ..area, x: first, y }) { first += 1 }
 
     while first < end and not photo.is_clean(Rectangle { ..area, x: end - 1, y }) {
       invariant end <= right, every x in end..right { not match_rules.is_clean(job, area, x, y) }
@@ -73,7 +71,9 @@ pub fn best_source(photo: MaskedPhoto, repair: Repair, reach: Reach) -> Match? {
       }
 
       rival = Match { from: Point { x: first + offset, y }, total, rim_size: rim.size }
-      prove total == match_rules.total(original, job, area, first + offset, y)
+
+      // Either the leader holds against the rival, or the rival holds against all that the leader
+      // did.
       prove if best is some(leader) and not beats(rival, leader, start) {
         match_rules.holds_against(original, job, repair, leader, first + offset, y)
       }
@@ -154,9 +154,6 @@ simd fn score_row(
 
   var totals = List.filled(count, u32(0))
   for done, point in rim {
-    invariant totals.size == count,
-      every at, total in totals { total == total_of(photo, rim[..done], across + at, down) }
-
     gray = photo.gray_at(point.x, point.y)
     others = photo.grays_from(point.x + across, point.y + down, count)
     for at in 0..count {

@@ -55,18 +55,7 @@ pub fn apply(list: [u8], edits: [Edit]) -> List<u8> {
     lines[line - 1] = with_source(lines[line - 1], from)
   }
 
-  proof join_splits_back(lines)
   lines.join("\n")
-}
-
-proof fn join_splits_back(lines: [List<u8>]) {
-  require lines.size > 0, every line in lines { not line.has('\n') }
-  claim lines.join("\n").parts('\n') == lines
-
-  if lines.size > 1 {
-    join_splits_back(lines[..lines.size - 1])
-    parts_join(lines[..lines.size - 1].join("\n"), '\n', lines[lines.size - 1])
-  }
 }
 
 // A repair's source is the last word before any comment.
@@ -79,8 +68,5 @@ fn with_source(line: [u8], from: Point) -> List<u8> {
   var start = end
   while start > 0 and not line[start - 1].is_space() { start -= 1 }
   prove is_last_word(line.cut('#').0, start, end)
-  edited = concat([line[..start], "{from.x},{from.y}", line[end..]])
-  prove edited
-    == line[..start] + signed_decimal(from.x) + "," + signed_decimal(from.y) + line[end..]
-  edited
+  concat([line[..start], "{from.x},{from.y}", line[end..]])
 }

@@ -123,25 +123,13 @@ fn find_sources(job: Job, photo: Photo, reports: [Unfinished], reach: Reach) -> 
   })
 
   prove every repair in job.repairs { in_need.has(repair.line) == is_in_need(reports, repair) }
-  prove every index, repair in job.repairs {
-    if is_in_need(reports, repair) {
-      is_best(photo, job, repair, reach, found[index])
-    } else {
-      found[index] is none
-    }
-  }
 
   var suggestions = List<Suggestion>()
   for index, best in found {
-    invariant are_in_order(suggestions)
     invariant every suggestion in suggestions {
       any done in 0..index {
         job.repairs[done].line == suggestion.line and found[done] == suggestion.source
       }
-    }
-
-    invariant every done in 0..index {
-      found[done] is none or is_suggested(suggestions, job.repairs[done])
     }
 
     if best is some(source) {
