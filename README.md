@@ -3,7 +3,7 @@
 A restorer hides scratches by copying clean rectangles over them. If one repair borrows from an area
 that another hasn't mended yet, the scratch is copied too. `patch-order` takes a photo and a list of
 repairs, reorders and divides them so that this can't happen, and saves them as a recipe for the old
-C replay in legacy/. It names the repairs that need a different source.
+C replay in legacy/. It names the repairs that need a different source, and can find them one.
 
 ## Running it
 Build it with `stet build`, which needs a C compiler. That writes tmp/main, and the folder
@@ -14,23 +14,30 @@ tmp/main.foreign that has to stay beside it.
     repair 5,0 2x2 from 7,0
     repair 0,2 1x1 from 3,2   # this source is scratched
     scratch 3,2 1x1
+    repair 8,2 1x1 from ?     # this source is left open
     $ tmp/main write example/photo.pgm example/repairs.txt -o tmp/photo.recipe --steps
     line 3 needs a different source: it would copy the scratch at 3,2 (1 pixel left)
+    line 5 needs a source (1 pixel left)
     line 2: 5,0 2x2 from 7,0
     line 1: 1,0 2x2 from 4,0
+    $ tmp/main suggest example/photo.pgm example/repairs.txt -o tmp/new.txt
+    line 3: from 4,2 (mismatch 1)
+    line 5: from 7,2 (mismatch 4)
+    $ tmp/main write example/photo.pgm tmp/new.txt -o tmp/photo.recipe
     $ tmp/main replay example/photo.pgm tmp/photo.recipe -o tmp/repaired.pgm
 
 - `repair X,Y WxH from X,Y` covers an area with the one of the same size at the second position.
   Positions are top left pixels, and the photo's is 0,0. The area counts as damaged until it's
   repaired, so a repair gets what its source looks like in the *finished* photo.
+- `repair X,Y WxH from ?` leaves the source open, so the repair *needs a source* and can't be made.
 - `scratch X,Y WxH` marks other damage, which mustn't be copied. The program doesn't look for
   scratches itself.
 - A repair *needs a different source* if it would copy a scratch that nothing repairs, or if its
-  sources go round in a circle. One that borrows from those pixels is *waiting*. Either way, only
-  the pixels with no clean source are left out of the recipe.
-- The exit code is 0 if every repair is complete, 1 if the recipe was saved with some unfinished,
-  and 2 if a file or an argument couldn't be used. A panic exits with 101, and running out of memory
-  with 102.
+  sources go round in a circle. One that borrows from pixels which can't be repaired is *waiting*.
+  Either way, only the pixels with no clean source are left out of the recipe.
+- The exit code is 0 if every repair is complete, 1 if the recipe or the new list was saved with
+  some unfinished, and 2 if a file or an argument couldn't be used. A panic exits with 101, and
+  running out of memory with 102.
 
 Photos are 8-bit PGM files, binary or plain, of up to 65,535 pixels a side. legacy/recipe.h has the
 recipe format. Allow 10 to 30 bytes of memory for each pixel, and about 110 more for each patch. A
@@ -38,6 +45,32 @@ recipe format. Allow 10 to 30 bytes of memory for each pixel, and about 110 more
 Repairs that nearly all borrow from each other cost more: at up to 200 pixels a side they make 9.5
 million patches, in 8 seconds and 1.6 GB. Time also grows with the sum of the repairs' areas, even
 where later ones hide them, by about a second for every 3 billion pixels.
+
+## Finding sources
+`suggest PHOTO REPAIRS -o NEW [--within N]` seeks a source for each repair that needs a source or a
+different one. Every other repair keeps its own, even if it's waiting. NEW is your list byte for
+byte, apart from the sources that were found. What's still unfinished in it is reported as `write`
+would report it.
+
+- A pixel is *marked* if it's in any scratch or any repair area. A *candidate* is a rectangle of the
+  area's size, inside the photo, with no marked pixel.
+- The search starts at the repair's present source, or at its area if the source is `?`. At most N
+  columns and N rows may lie between there and a candidate. N is 32 unless given, and up to 65,535.
+- The *rim* is the unmarked pixels in a frame two pixels thick around the area. Each scores its
+  difference in gray from the pixel at the same place around the candidate, or the white level if
+  that one is marked or outside the photo.
+- The lowest total wins. A tie goes to the nearest candidate, then the highest, then the leftmost.
+- The *mismatch* is the rim's mean score, so inspect the highest first. With `(no rim)` there was
+  nothing to compare, and the source is just the nearest candidate.
+
+**Matching sees only the rim.** It never looks inside a candidate, so a source may hold a detail or
+an unmarked blemish, even with a mismatch of 0. Look at the repaired photo. To reject a source, mark
+it as a `scratch` in NEW, and run `suggest` on that.
+
+On a 24-megapixel scan, 4,500 open sources of 30 pixels a side take about 2 seconds on four cores,
+or 4 on one, and 260 MB. Time grows with the rim's size times the number of candidates. Searching
+that whole scan takes about a second of one core for each such repair, and a single repair of 1,000
+pixels a side takes 10 seconds.
 
 ## What's proved
 **Reading the list.** The job has every repair and scratch that the list has, and no others, with
@@ -52,25 +85,41 @@ file, in their order and under the right header, and that whatever passes keeps 
 - No patch copies a pixel that's still marked as damaged at that step. So no repaired pixel's gray
   came from a marked pixel, however often it was copied on the way.
 - No pixel outside the repair areas changes.
-- A repaired pixel ends up the same as the source named by the last repair that covers it.
+- A repaired pixel ends up the same as the source named by the last repair that covers it. If that
+  source is open, the pixel isn't written.
 - No pixel is written twice, and no patch overlaps its own source.
 - A requested pixel is left out only if no other way of ordering or dividing your repairs could mend
   it without copying damage.
 - The unfinished repairs are just those that have pixels left. Each is listed once, with their
   number.
 
+**Suggestions.** It's proved that `suggest` saves the new list that it made for your photo, your
+list and your N, and that:
+
+- Each source that's found is the winning candidate, by the rules above, and its mismatch is worked
+  out as they say. src/match_rules.stet has those rules.
+- A repair is given a source just if it has a candidate, and `write` would report it for a cause
+  other than waiting. That the cause is the right one is only tested.
+- A suggested source holds no marked pixel, so no recipe that passes the audit for the new list
+  leaves that repair unfinished.
+- The gray of a marked pixel never affects a suggestion.
+- The new list has your bytes, except for the last word before any comment on each line that was
+  given a source. That it then reads as the same job with those sources is **checked on every run**.
+
 **What you're told.** The command that you give is run, on the files that you name. `replay` exits
 with 0 only if the old replay accepted your recipe and a photo was saved. Unless it stops with an
 error, `write` saves the recipe, and prints a message for each unfinished repair, with its line and
 its count of pixels. It exits with 0 if there are none, and with 1 otherwise. `--steps` prints a
-line for each patch, in order, and it's an error if the system doesn't take them all. If either
-command stops with an error, the exit code is 2. If standard error can't be written, the messages
-are lost and the exit code still tells.
+line for each patch, in order, and it's an error if the system doesn't take them all. In the same
+way, `suggest` prints a line for each source found, in the list's order, and has the messages and
+the exit code that `write` would have for the new list. If any command stops with an error, the exit
+code is 2. If standard error can't be written, the messages are lost and the exit code still tells.
 
-**Your files.** Neither command saves until the system has said that the output is a different file
-from each one that was read, and neither changes files in any other way. That trusts the system to
+**Your files.** No command saves until the system has said that the output is a different file
+from each one that was read, and none changes files in any other way. That trusts the system to
 see through links, and doesn't cover another program that swaps a name in the meantime. In the same
-way, `write` never prints its steps or its unfinished repairs into the recipe.
+way, `write` never prints its steps or its unfinished repairs into the recipe, and `suggest` never
+prints into the new list.
 
 ## What's checked at run time
 Those proofs are about what copying a rectangle means, and not about the C code. So every recipe is
@@ -84,10 +133,12 @@ replay accepted them. That the check compares the pictures correctly is only tes
 - When a repair is divided, and when the list's order is kept, against that model. A recipe isn't
   always the shortest one possible.
 - The cause that's given for an unfinished repair, also against the model. Which kind of mistake a
-  line has, the rest of the messages' wording, and what each line of `--steps` says.
+  line has, the rest of the messages' wording, and what each line of `--steps` and of `suggest`
+  says.
+- That the new list passes its check, so that `suggest` doesn't panic.
 - Reading the command line, reading and writing photos, the C module, and the photo that `replay`
   saves.
 - That symbolic and hard links to an input are refused, on a simulated disk and on a real one, and
   that a crash or a failing disk leaves the old recipe or the new one.
-- That a full disk under `--steps` is reported, and that a standard stream is known by its other
-  names, on a real system.
+- That a full disk under `--steps` or `suggest` is reported, and that a standard stream is known by
+  its other names, on a real system.
