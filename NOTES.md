@@ -1,19 +1,25 @@
 # Notes
 
 ## Open questions about the spec
-None.
+- With `--lines`, should I be told when a later, skipped repair covers a chosen one? By rule 3 those
+  pixels are the skipped repair's, so today they stay as they were with no message, and the chosen
+  repair counts as complete, even if it writes nothing.
 
 ## Rules that must always hold
 1. No patch copies a pixel that is still marked as damaged at that step.
 2. Pixels outside my repair areas stay exactly as they were.
 3. Where two of my repairs cover the same pixel, my later choice wins.
-4. Every pixel that I asked for is repaired, or else I'm told which repair was left unfinished.
+4. Every pixel that I asked for is repaired, or else I'm told which repair was left unfinished. With
+   `--lines`, I don't ask for the pixels that belong to a skipped repair.
 5. No recipe is saved unless the old replay reads it and gives the photo that I asked for.
 6. My photo and my list are never overwritten, even through a link.
 7. A suggested source never holds a marked pixel, so `write` completes every repair that was given
    one.
 8. The new list differs from mine only in the sources of repairs that needed one.
 9. The gray of a marked pixel never affects a suggestion.
+10. With `--lines`, no pixel changes outside the areas of the repairs that I chose.
+11. Choosing all of my repairs gives the same recipe, messages and exit code as leaving `--lines`
+    out.
 
 ## Other rules
 - Every pixel of a repair area is damaged until a patch covers it. So a repair never borrows the old
@@ -22,6 +28,12 @@ None.
   then stay damaged, and the earlier repair doesn't show through.
 - A repair that later ones cover completely writes nothing, and isn't reported. So `suggest` leaves
   its source alone, even if that's `?`.
+- `--lines` leaves all of the list's damage marked: every scratch, on whatever line, and every
+  skipped repair's area. A chosen repair that borrows from a skipped one is waiting for that line,
+  in the usual words, even if the two would form a circle.
+- A skipped repair still wins over an earlier one, so a chosen repair is trimmed around it. A chosen
+  repair wins over an earlier skipped one, and what it writes there can be borrowed.
+- A number in LINES may have leading zeros. `--lines` may be given only once.
 - A scratch that no repair covers and none borrows from stays in the photo, and isn't reported.
 - Each pixel is written once, so an earlier repair is trimmed around a later one, and a scratch
   under the source of the trimmed part doesn't matter.
