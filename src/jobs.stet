@@ -10,8 +10,9 @@ import ./list_format {
 }
 
 // `from` is none if the source is open. `line` is where the list asks for the repair, which is how
-// messages name it.
-pub data Repair { area: Rectangle, from: Point?, line: Size }
+// messages name it. A skipped repair is neither made nor reported, but its area is still damaged,
+// and it still wins over an earlier one.
+pub data Repair { area: Rectangle, from: Point?, line: Size, is_skipped: Bool = false }
 
 // Returns the copy that a repair asks for. Its source can't be open.
 pub fn Repair.patch(self) -> Patch {

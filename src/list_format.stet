@@ -84,6 +84,7 @@ pub spec fn invents_nothing(repairs: [Repair], scratches: [Rectangle], lines: [L
     and (every repair in repairs {
       1 <= repair.line <= lines.size
         and says_repair(lines[repair.line - 1], repair.area, repair.from)
+        and not repair.is_skipped
     })
     and every later in 0..repairs.size {
       every earlier in 0..later { repairs[earlier].line < repairs[later].line }

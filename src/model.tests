@@ -30,6 +30,13 @@ pub fn random_job(seed: u64) -> Job {
   Job { width, height, repairs, scratches }
 }
 
+// Skips each of a job's repairs with a chance of one in three.
+pub fn skip_some(job: Job, seed: u64) -> Job {
+  var rng = random.new(~seed)
+  repairs = job.repairs.map(repair => Repair { ..repair, is_skipped: rng.below(3) == 0 })
+  Job { ..job, repairs }
+}
+
 // Writes out a job whose repairs are on lines 1, 2, 3 and so on.
 pub fn list_for(job: Job) -> Text {
   var list = ""
@@ -82,6 +89,10 @@ pub fn is_open(job: Job, point: Point) -> Bool {
   last_repair(job, point) is some(repair) and repair.from is none
 }
 
+pub fn is_skipped(job: Job, point: Point) -> Bool {
+  last_repair(job, point) is some(repair) and repair.is_skipped
+}
+
 pub fn chosen_source(job: Job, point: Point) -> Point? {
   Repair { area, from: some(from), .. } = try last_repair(job, point) else return none
   Point { x: from.x + (point.x - area.x), y: from.y + (point.y - area.y) }
@@ -91,7 +102,7 @@ pub fn chosen_source(job: Job, point: Point) -> Point? {
 pub fn clean_origin(job: Job, start: Point) -> Point? {
   var point = start
   for _ in 0..=job.width * job.height {
-    if is_open(job, point) { return none }
+    if is_open(job, point) or is_skipped(job, point) { return none }
     point = chosen_source(job, point) else {
       return if job.scratches.any(scratch => is_in(scratch, point)) { none } else { point }
     }
@@ -106,6 +117,7 @@ fn own_pixels(job: Job, repair: Repair) -> List<Point> {
 }
 
 pub fn pixels_left(job: Job, repair: Repair) -> List<Point> {
+  if repair.is_skipped { return [] }
   own_pixels(job, repair).filter(point => clean_origin(job, point) is none)
 }
 
@@ -122,6 +134,7 @@ pub fn is_at_fault(job: Job, point: Point) -> Bool {
 pub fn comes_back(job: Job, start: Point) -> Bool {
   var point = start
   for _ in 0..job.width * job.height {
+    if is_skipped(job, point) { return false }
     point = chosen_source(job, point) else return false
     if point == start { return true }
   }

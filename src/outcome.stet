@@ -86,7 +86,7 @@ pub proof fn last_choice_shows(job: Job, patches: [Patch], index: Int, x: Int, y
   }
 }
 
-// A pixel that was asked for is repaired, or else a repair that covers it is reported.
+// A pixel that was asked for is repaired, or else the last repair over it is skipped or reported.
 pub proof fn nothing_is_left_unsaid(
   job: Job,
   patches: [Patch],
@@ -95,8 +95,9 @@ pub proof fn nothing_is_left_unsaid(
   y: Int,
 ) {
   require keeps_rules(job, patches, unfinished), is_requested(job.repairs, x, y)
-  claim is_patched(patches, x, y) or any repair in job.repairs {
-    repair.area.covers(x, y) and is_reported(unfinished, repair.line)
+  claim is_patched(patches, x, y) or any index, repair in job.repairs {
+    is_last_choice(job.repairs, index, x, y)
+      and (repair.is_skipped or is_reported(unfinished, repair.line))
   }
 
   some_choice_is_last(job.repairs, x, y)

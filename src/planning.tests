@@ -14,3 +14,7 @@ fn check_against_model(job: Job) {
 test "the old replay turns a recipe into the model's photo" (seed: u64) {
   check_against_model(model.random_job(seed))
 }
+
+test "it does so when some repairs are skipped" (seed: u64) {
+  check_against_model(model.skip_some(each(model.random_job(seed), model.roomy_job(seed)), seed))
+}

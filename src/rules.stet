@@ -44,12 +44,13 @@ spec fn is_unwritten(done: [Patch], area: Rectangle) -> Bool {
 }
 
 // Every pixel that this patch writes is in a repair area, and is copied from where the last repair
-// that covers it says.
+// that covers it says. That repair isn't skipped.
 pub spec fn follows_choices(job: Job, patch: Patch) -> Bool {
   every y in patch.area.y..patch.area.y + patch.area.height {
     every x in patch.area.x..patch.area.x + patch.area.width {
       any index, repair in job.repairs {
         is_last_choice(job.repairs, index, x, y)
+          and not repair.is_skipped
           and repair.from is some(from)
           and patch.from.x - patch.area.x == from.x - repair.area.x
           and patch.from.y - patch.area.y == from.y - repair.area.y
@@ -58,8 +59,8 @@ pub spec fn follows_choices(job: Job, patch: Patch) -> Bool {
   }
 }
 
-// A requested pixel is left only if its repair's line is reported, and its source is open, or
-// still damaged after the last patch.
+// Unless its repair is skipped, a requested pixel is left only if that repair's line is reported,
+// and its source is open, or still damaged after the last patch.
 pub spec fn reports_the_rest(job: Job, patches: [Patch], unfinished: [Unfinished]) -> Bool {
   every y in 0..job.height {
     every x in 0..job.width { is_accounted_for(job, patches, unfinished, x, y) }
@@ -74,7 +75,7 @@ pub spec fn is_accounted_for(
   y: Int,
 ) -> Bool {
   every index, repair in job.repairs {
-    if is_last_choice(job.repairs, index, x, y) and not is_patched(patches, x, y) {
+    if is_left(job, patches, index, x, y) and not repair.is_skipped {
       is_reported(unfinished, repair.line)
         and if repair.from is some(from) {
           is_damaged(job, patches, x - repair.area.x + from.x, y - repair.area.y + from.y)
@@ -104,8 +105,8 @@ spec fn pixels_left(job: Job, patches: [Patch], index: Int) -> Int {
   left_above(job, patches, index, job.height)
 }
 
-// Each report is of a repair that has pixels left, and says how many. They're in the list's order,
-// and none comes twice.
+// Each report is of a repair that has pixels left and isn't skipped, and says how many. They're in
+// the list's order, and none comes twice.
 pub spec fn reports_truly(job: Job, patches: [Patch], unfinished: [Unfinished]) -> Bool {
   (every report in unfinished { is_true_report(job, patches, report) })
     and every later in 1..unfinished.size { unfinished[later - 1].line < unfinished[later].line }
@@ -113,7 +114,9 @@ pub spec fn reports_truly(job: Job, patches: [Patch], unfinished: [Unfinished]) 
 
 spec fn is_true_report(job: Job, patches: [Patch], report: Unfinished) -> Bool {
   report.pixels_left > 0 and any index, repair in job.repairs {
-    repair.line == report.line and report.pixels_left == pixels_left(job, patches, index)
+    repair.line == report.line
+      and not repair.is_skipped
+      and report.pixels_left == pixels_left(job, patches, index)
   }
 }
 
@@ -241,6 +244,7 @@ fn is_chosen(choices: Choices, patch: Patch) -> Bool {
   every y in patch.area.y..patch.area.bottom() {
     every x in patch.area.x..patch.area.right() {
       choices.winners.rows[y][x] is some(winner)
+        and not choices.job.repairs[winner].is_skipped
         and has_same_shift(patch, choices.job.repairs[winner])
     }
   }
@@ -252,7 +256,7 @@ fn has_same_shift(patch: Patch, repair: Repair) -> Bool {
     and patch.from.y - patch.area.y == from.y - repair.area.y
 }
 
-// Whether a pixel needs nothing more, or has been reported and has no clean source.
+// Whether a pixel needs nothing more, is skipped, or has been reported and has no clean source.
 fn is_settled(
   choices: Choices,
   damage: Grid<Bool>,
@@ -270,6 +274,7 @@ fn is_settled(
   if not damage.at(point) { return true }
   winner = choices.winners.at(point) else return true
   repair = choices.job.repairs[winner]
+  if repair.is_skipped { return true }
   reported.has(repair.line) and (repair.from is none or damage.at(repair.patch().source_of(point)))
 }
 
@@ -315,6 +320,7 @@ fn are_true(
     if at > 0 and unfinished[at - 1].line >= report.line { return false }
     index = job.repairs.partition_point(repair => repair.line < report.line)
     if job.repairs.get(index)?.line != report.line { return false }
+    if job.repairs[index].is_skipped { return false }
     if report.pixels_left == 0 or report.pixels_left != counts[index] { return false }
   }
 

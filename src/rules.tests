@@ -17,8 +17,15 @@ fn report(line: Size, pixels_left: Size = 1) -> Unfinished {
   Unfinished { line, pixels_left, cause: :waiting(2) }
 }
 
-fn passes(repairs: Str, patches: [Patch], reported: [Unfinished] = []) -> Bool {
-  audit(Choices(jobs.parse(repairs, 10, 1)), patches, reported)
+fn passes(
+  repairs: Str,
+  patches: [Patch],
+  reported: [Unfinished] = [],
+  skipped_line: Size? = none,
+) -> Bool {
+  job = jobs.parse(repairs, 10, 1)
+  marked = job.repairs.map(repair => Repair { ..repair, is_skipped: repair.line == skipped_line })
+  audit(Choices(Job { ..job, repairs: marked }), patches, reported)
 }
 
 test "the audit passes any order that keeps the rules" {
@@ -75,4 +82,16 @@ test "it refuses reports that are repeated, out of order or miscounted" {
   expect not passes(scratched, partial, reported: [report(1), report(2), report(each(1, 2))])
   expect not passes(scratched, partial, reported: [report(2), report(1)])
   expect not passes(scratched, partial, reported: [report(1), report(2, pixels_left: each(0, 2))])
+}
+
+test "it lets a skipped repair be left, and never be written or reported" {
+  expect passes(list, [second, first], skipped_line: 3)
+  expect not passes(list, [second, first, third], skipped_line: 3)
+  expect not passes(list, [second, first], reported: [report(3)], skipped_line: 3)
+}
+
+test "it refuses a patch that copies a skipped repair's area, or shows through it" {
+  expect passes(list, [third], reported: [report(1, pixels_left: 2)], skipped_line: 2)
+  expect not passes(list, [first, third], skipped_line: 2)
+  expect not passes(list, [second, patch(0, 0, 3, 1, from: (4, 0))], skipped_line: 3)
 }

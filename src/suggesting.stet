@@ -68,9 +68,10 @@ pub spec fn has_sources(revised: Job, job: Job, suggestions: [Suggestion]) -> Bo
     and revised.scratches == job.scratches
     and revised.repairs.size == job.repairs.size
     and every index, repair in job.repairs {
-      Repair { area, from, line } = revised.repairs[index]
+      Repair { area, from, line, is_skipped } = revised.repairs[index]
       area == repair.area
         and line == repair.line
+        and is_skipped == repair.is_skipped
         and (from == repair.from or is_suggested(suggestions, repair))
         and every suggestion in suggestions {
           if suggestion.line == line { from == suggestion.source.from }

@@ -1,16 +1,16 @@
 // Finds which pixels can be repaired. A pixel's source may be under repair too, so this follows
-// each chain of sources until it reaches a clean pixel, a scratch or an open source, or comes back
-// to itself.
+// each chain of sources until it reaches a clean pixel, a scratch, an open source or a skipped
+// repair, or comes back to itself.
 import ./choices { Choices }
 import ./geometry { Point }
 import ./grid { Grid }
-import ./jobs { Job }
+import ./jobs { Job, Repair }
 
 pub type Cause =
   | open                 // It has no source yet.
   | scratch(Point)       // It copies this pixel, which is damaged and has no repair.
   | circle(Point)        // The sources of this pixel of its own lead back to that pixel.
-  | waiting(line: Size)  // It borrows from a part of that repair which can't be made.
+  | waiting(line: Size)  // It borrows from a part of that repair which is skipped or can't be made.
 
 // A repair that can't be made in full.
 pub data Unfinished { line: Size, pixels_left: Size, cause: Cause }
@@ -20,7 +20,7 @@ pub data Trace {
   unfinished: List<Unfinished>,
 }
 
-type State = clean | scratched | open | untraced | on_chain | stuck
+type State = clean | scratched | open | skipped | untraced | on_chain | stuck
 type Setback { pixels_left: Size = 0, cause: Cause? = none }
 
 type Tracer {
@@ -35,9 +35,7 @@ pub fn trace(choices: Choices) -> Trace {
   job = choices.job
   var states = Grid.filled(job.width, job.height, State.clean)
   for scratch in job.scratches { states.fill(scratch, :scratched) }
-  for repair in job.repairs {
-    states.fill(repair.area, if repair.from is none { :open } else { :untraced })
-  }
+  for repair in job.repairs { states.fill(repair.area, first_state(repair)) }
 
   var tracer = Tracer { choices, states, setbacks: List.filled(job.repairs.size, Setback {}) }
   for y in 0..job.height {
@@ -55,6 +53,10 @@ pub fn trace(choices: Choices) -> Trace {
 }
 
 pub fn unfinished_in(job: Job) -> List<Unfinished> { trace(Choices(job)).unfinished }
+
+fn first_state(repair: Repair) -> State {
+  if repair.is_skipped { :skipped } else if repair.from is none { :open } else { :untraced }
+}
 
 // Settles every pixel on the chain that begins at `start`, from its far end.
 fn Tracer.follow(edit self, start: Point) {

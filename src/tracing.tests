@@ -42,8 +42,10 @@ test "a repair with an open source can't be made, and one that borrows from it w
 }
 
 test "every pixel is repairable or counted as left, as the model says" {
+  skips = each(false, true)
   for seed in 0..2000 {
-    job = model.random_job(u64(seed))
+    listed = model.random_job(u64(seed))
+    job = if skips { model.skip_some(listed, u64(seed)) } else { listed }
     traced = trace(Choices(job))
     requested = model.points(job).filter(point => model.last_repair(job, point) is not none)
     expect traced.repairable.sorted_by(point => (point.y, point.x))
