@@ -33,7 +33,8 @@
   in the usual words, even if the two would form a circle.
 - A skipped repair still wins over an earlier one, so a chosen repair is trimmed around it. A chosen
   repair wins over an earlier skipped one, and what it writes there can be borrowed.
-- A number in LINES may have leading zeros. `--lines` may be given only once.
+- A number in LINES may have leading zeros. If `--lines` is given twice, the last one counts, as
+  with `-o`.
 - A scratch that no repair covers and none borrows from stays in the photo, and isn't reported.
 - Each pixel is written once, so an earlier repair is trimmed around a later one, and a scratch
   under the source of the trimmed part doesn't matter.

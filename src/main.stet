@@ -1,4 +1,4 @@
-// patch-order write PHOTO REPAIRS --out FILE [--steps]
+// patch-order write PHOTO REPAIRS --out FILE [--steps] [--lines LINES]
 // patch-order suggest PHOTO REPAIRS --out FILE [--within N]
 // patch-order replay PHOTO RECIPE --out FILE
 import cli
@@ -12,6 +12,7 @@ import ./messages
 import ./pgm { Photo }
 import ./planning
 import ./rehearsal
+import ./selecting { Lines }
 import ./suggesting
 
 // Orders and divides a photo's repairs so that none of them copies a scratch.
@@ -23,6 +24,7 @@ type Command =
 data Write {
   out: cli.File,  // where to save the recipe
   steps: Bool,    // list the recipe's patches
+  lines: Lines?,  // make only the repairs on these lines of the list, as in 3,7-9,12
 }
 
 data Suggest {
@@ -35,7 +37,7 @@ data Replay {
 }
 
 Command is cli.Cli
-Write is cli.Cli { out as "-o --out FILE" }
+Write is cli.Cli { out as "-o --out FILE", lines as "--lines LINES" }
 Suggest is cli.Cli { out as "-o --out FILE", reach as "--within N" }
 Replay is cli.Cli { out as "-o --out FILE" }
 
@@ -74,6 +76,17 @@ fn parse_job(file: cli.File, list: [u8], photo: Photo) -> Job {
   jobs.parse(list, photo.width, photo.height) catch jobs.BadLine(bad) {
     fail bad_file(file, "line {bad.line}: {bad.mistake.message}")
   }
+}
+
+// Without --lines, the whole job is done, even if it has no repair.
+fn apply_lines(file: cli.File, take job: Job, lines: Lines?) -> Job {
+  chosen = lines else return job
+  selected = selecting.select(job, chosen)
+  if selected.repairs.all(repair => repair.is_skipped) {
+    fail bad_file(file, "there's no repair on the chosen lines")
+  }
+
+  selected
 }
 
 fn save(out: cli.File, contents: [u8], inputs: [cli.File]) {
@@ -119,7 +132,7 @@ spec fn was_apart(out: Path, stream: Path) -> Bool {
   io.is_same_file(out, stream) returned false or io.is_same_file(out, nowhere()) returned true
 }
 
-// Returns 1 if any repair is unfinished. The recipe then has all that could be repaired.
+// Returns 1 if any chosen repair is unfinished. The recipe then has all that could be repaired.
 fn write(photo_file: cli.File, repairs_file: cli.File, options: Write) -> u8 {
   // What's saved is a checked recipe for the list's bytes, at the photo's size.
   claim planning.plan.calls.size <= 1
@@ -174,7 +187,8 @@ fn write(photo_file: cli.File, repairs_file: cli.File, options: Write) -> u8 {
 
   photo = read_photo(photo_file)
   list = io.read(repairs_file.path())
-  plan = planning.plan(parse_job(repairs_file, list, photo), photo.pixels)
+  listed = parse_job(repairs_file, list, photo)
+  plan = planning.plan(apply_lines(repairs_file, listed, options.lines), photo.pixels)
   clash = "the steps or messages would be printed into the recipe"
   if options.steps { check_apart(options.out, standard_output(), clash) }
   if not plan.unfinished.is_empty() { check_apart(options.out, standard_error(), clash) }

@@ -106,14 +106,12 @@ fn binary_photo(job: Job, origins: [Point]) -> List<u8> {
   concat(["P5\n{job.width} {job.height}\n200\n", pixels])
 }
 
-test "from the list's text to the repaired photo, the commands agree with the model" (seed: u64)
-    with scenarios {
-  job = model.random_job(seed)
+fn check_against_model(job: Job, options: Str = "") {
   points = model.points(job)
   with_photo(() => {
     write_file("photo", binary_photo(job, points))
     write_file("list", model.list_for(job))
-    written = run_command("write photo list -o recipe")
+    written = run_command("write photo list -o recipe {options}")
     unfinished = job.repairs.filter(repair => not model.pixels_left(job, repair).is_empty())
     expect written.exit_code == if unfinished.is_empty() { 0 } else { 1 }
     expect written.stderr.lines().size == unfinished.size
@@ -127,6 +125,17 @@ test "from the list's text to the repaired photo, the commands agree with the mo
     expect read_file_bytes("fixed")
       == binary_photo(job, points.map(point => model.clean_origin(job, point) else point))
   })
+}
+
+test "from the list's text to the repaired photo, the commands agree with the model" (seed: u64)
+    with scenarios {
+  check_against_model(model.random_job(seed))
+}
+
+test "they agree with it for a few lines on their own" (seed: u64) with scenarios {
+  job = model.skip_some(model.random_job(seed), seed)
+  lines = job.repairs.filter(repair => not repair.is_skipped).map(repair => "{repair.line}")
+  if not lines.is_empty() { check_against_model(job, "--lines {lines.join(",")}") }
 }
 
 test "a recipe in which nothing could be repaired changes nothing" with scenarios {
@@ -232,6 +241,123 @@ test "whatever fails, the recipe is the old one or the new one" with scenarios {
     write_file("recipe", Legacy.save(6, 1, []))
     write_file("list", "repair 0,0 4x1 from 2,0")
     check_all_or_nothing("write photo list -o recipe")
+  })
+}
+
+const ramp = "P2\n12 1\n99\n10 11 12 13 14 15 16 17 18 19 20 21\n"
+
+const sky = """
+  # sky
+  repair 0,0 2x1 from 3,0
+  repair 4,0 2x1 from 6,0
+  repair 8,0 1x1 from ?
+
+  repair 9,0 1x1 from 11,0
+  repair 10,0 1x1 from 2,0
+  scratch 2,0 1x1
+  """
+
+fn write_lines(list: Str, lines: Str) -> CommandResult {
+  write_file("photo", ramp)
+  write_file("list", list)
+  run_command("write photo list -o recipe --steps --lines {lines}")
+}
+
+fn expect_replay(grays: Str) {
+  expect run_command("replay photo recipe -o fixed") == CommandResult {}
+  expect read_file("fixed") == "P2\n12 1\n99\n{grays}\n"
+}
+
+test "--lines makes only the chosen repairs, in the usual order" with scenarios {
+  with_photo(() => {
+    expect write_lines(sky, "6") == CommandResult { stdout: "line 6: 9,0 1x1 from 11,0\n" }
+    expect write_lines(sky, "3,1-2,3")
+      == CommandResult { stdout: "line 3: 4,0 2x1 from 6,0\nline 2: 0,0 2x1 from 3,0\n" }
+    expect_replay("13 16 12 13 16 17 16 17 18 19 20 21")
+  })
+}
+
+test "--lines reports only the chosen repairs, and heeds a scratch on any line" with scenarios {
+  with_photo(() => {
+    stdout = "line 6: 9,0 1x1 from 11,0\n"
+    expect write_lines(sky, "4-6")
+      == CommandResult { exit_code: 1, stdout, stderr: "line 4 needs a source (1 pixel left)\n" }
+    expect write_lines(sky, each("6-999999999", "6-7")) == CommandResult {
+      exit_code: 1,
+      stdout,
+      stderr: "line 7 needs a different source: it would copy the scratch at 2,0 (1 pixel left)\n",
+    }
+  })
+}
+
+test "a chosen repair waits for a skipped one, and doesn't copy its damage" with scenarios {
+  with_photo(() => {
+    list = each(sky, "\nrepair 0,0 2x1 from 3,0\nrepair 4,0 1x1 from 1,0 # a circle")
+    expect write_lines(list, "2") == CommandResult {
+      exit_code: 1,
+      stdout: "line 2: 0,0 1x1 from 3,0\n",
+      stderr: "line 2 is waiting: it borrows from what line 3 can't repair (1 pixel left)\n",
+    }
+
+    expect_replay("13 11 12 13 14 15 16 17 18 19 20 21")
+  })
+}
+
+test "the later choice wins, whichever one is skipped" with scenarios {
+  with_photo(() => {
+    list = "repair 0,0 3x1 from 9,0\nrepair 2,0 2x1 from 7,0\nrepair 5,0 1x1 from 2,0"
+    expect write_lines(list, "1") == CommandResult { stdout: "line 1: 0,0 2x1 from 9,0\n" }
+    expect_replay("19 20 12 13 14 15 16 17 18 19 20 21")
+    expect write_lines(list, "2-3").exit_code == 0
+    expect_replay("10 11 17 18 14 17 16 17 18 19 20 21")
+
+    expect write_lines("repair 0,0 1x1 from 9,0\nrepair 0,0 1x1 from 7,0", "1") == CommandResult {}
+    expect_replay("10 11 12 13 14 15 16 17 18 19 20 21")
+  })
+}
+
+test "--lines saves nothing if it's malformed, it chooses nothing or any line has a mistake"
+    with scenarios {
+  with_photo(() => {
+    for lines in ["6,3-2", "0", "1000000000", "6,", "-6", "six", ""] {
+      result = write_lines(sky, lines)
+      expect result.exit_code == 2 and result.stdout == "" and result.stderr.contains("--lines")
+    }
+
+    expect write_lines(each(sky, ""), "1,5,8-20")
+      == refused("list: there's no repair on the chosen lines")
+    expect write_lines("repair 0,0 1x1 from 1,0\nrepair 11,0 2x1 from 5,0\n", each("1", "3"))
+      == refused("list: line 2: the area isn't inside the photo")
+    expect read_file("recipe") is none
+  })
+}
+
+test "if --lines is given twice, the last one counts" with scenarios {
+  with_photo(() => {
+    expect write_lines(sky, "2 --lines 3") == CommandResult { stdout: "line 3: 4,0 2x1 from 6,0\n" }
+  })
+}
+
+test "only write takes --lines" with scenarios {
+  with_photo(() => {
+    expect write_lines(sky, "6").exit_code == 0
+    expect run_command("write --help").stdout.contains("--lines LINES")
+    result = run_command("{each("suggest photo list", "replay photo recipe")} -o out --lines 6")
+    expect result.exit_code == 2 and result.stderr.contains("unknown option --lines")
+    expect read_file("out") is none
+  })
+}
+
+test "choosing every repair is the same as leaving --lines out" (seed: u64) with scenarios {
+  job = model.random_job(seed)
+  if job.repairs.is_empty() { return }
+  with_photo(() => {
+    write_file("photo", binary_photo(job, model.points(job)))
+    write_file("list", model.list_for(job))
+    lines = job.repairs.reversed().map(repair => "{repair.line}").join(",")
+    expect run_command("write photo list -o chosen --steps --lines {lines}")
+      == run_command("write photo list -o whole --steps")
+    expect read_file_bytes("whole") is some(whole) and read_file_bytes("chosen") == whole
   })
 }
 

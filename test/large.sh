@@ -25,6 +25,8 @@ awk 'BEGIN {
       printf "repair %d,%d %dx23 from %d,%d\n", x, y, x < 5980 ? 23 : 20, (x * 7) % 5970, y + 31
 }' > list
 expect_repaired 6000 4000 $((6000 * 3840))
+"$PROGRAM" write scratched.pgm list -o chosen.recipe --lines 1-999999999
+cmp recipe chosen.recipe
 
 # Each of these is a single chain of 65,534 copies.
 echo 'repair 0,0 65534x1 from 1,0' > list
@@ -45,3 +47,10 @@ awk 'BEGIN {
     printf "line %d needs a different source: it would copy the scratch at %d,1 (1 pixel left)\n",
       2 * x + 1, x
 }' | cmp - err
+
+# With 10,000 ranges in reverse order, --lines chooses every other one of those repairs.
+lines=$(awk 'BEGIN { for (n = 39997; n > 1; n -= 4) printf "%d-%d,", n, n + 1; print 1 }')
+code=0
+"$PROGRAM" write white.pgm list -o recipe --lines "$lines" 2> chosen.err || code=$?
+test "$code" = 1
+awk 'NR % 2' err | cmp - chosen.err

@@ -47,6 +47,8 @@ echo 'patch-order: /dev/stdout: the steps or messages would be printed into the 
 "$PROGRAM" write photo complete -o /dev/stdout 2>&1 | cmp - complete.recipe
 "$PROGRAM" write photo unfinished -o /dev/stdout 2> err | cmp - unfinished.recipe
 diff err unfinished.err
+"$PROGRAM" write photo unfinished -o chosen.recipe --lines 2
+"$PROGRAM" write photo unfinished -o /dev/stdout --lines 2 2>&1 | cmp - chosen.recipe
 code=0
 "$PROGRAM" write photo unfinished -o /dev/null --steps > /dev/null 2>&1 || code=$?
 test "$code" = 1
