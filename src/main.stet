@@ -78,8 +78,20 @@ fn parse_job(file: cli.File, list: [u8], photo: Photo) -> Job {
   }
 }
 
+spec fn is_asked_for(job: Job, listed: Job, lines: Lines?) -> Bool {
+  if lines is some(chosen) { selecting.is_selection(job, listed, chosen) } else { job == listed }
+}
+
 // Without --lines, the whole job is done, even if it has no repair.
-fn apply_lines(file: cli.File, take job: Job, lines: Lines?) -> Job {
+fn apply_lines(file: cli.File, job: Job, lines: Lines?) -> Job {
+  proved require every later in 0..job.repairs.size {
+    every earlier in 0..later { job.repairs[earlier].line < job.repairs[later].line }
+  }
+
+  claim if succeeds { is_asked_for(result, job, lines) }
+  claim fails
+    == (lines is some(given) and every repair in job.repairs { not given.has(repair.line) })
+
   chosen = lines else return job
   selected = selecting.select(job, chosen)
   if selected.repairs.all(repair => repair.is_skipped) {
@@ -134,16 +146,23 @@ spec fn was_apart(out: Path, stream: Path) -> Bool {
 
 // Returns 1 if any chosen repair is unfinished. The recipe then has all that could be repaired.
 fn write(photo_file: cli.File, repairs_file: cli.File, options: Write) -> u8 {
-  // What's saved is a checked recipe for the list's bytes, at the photo's size.
+  // What's saved is a checked recipe for the list's bytes and the chosen lines, at the photo's
+  // size.
   claim planning.plan.calls.size <= 1
   claim before io.save(out, contents, _) {
     out == options.out.path() and any planning.plan(job, pixels) returned plan {
-      was_read(job, pixels, photo_file, repairs_file)
+      (any apply_lines(_, whole, _) returned _ {
+        was_read(whole, pixels, photo_file, repairs_file)
+          and is_asked_for(job, whole, options.lines)
+      })
         and contents == plan.recipe
         and plan.is_right_for(job)
         and rehearsal.passes(recipe: contents, photo: pixels) returned true
     }
   }
+
+  // It stops if no repair is chosen.
+  claim if apply_lines failed _ { fails and io.save never called }
 
   // The restorer is told of each unfinished repair, once and in order, and of no other.
   claim before io.print_error(message) {
@@ -193,9 +212,19 @@ fn write(photo_file: cli.File, repairs_file: cli.File, options: Write) -> u8 {
   if options.steps { check_apart(options.out, standard_output(), clash) }
   if not plan.unfinished.is_empty() { check_apart(options.out, standard_error(), clash) }
   save(options.out, plan.recipe, inputs: [photo_file, repairs_file])
-  for repair in plan.unfinished { io.print_error(messages.describe_unfinished(repair)) }
+  for done, repair in plan.unfinished {
+    invariant io.print_error.calls.size == done
+
+    io.print_error(messages.describe_unfinished(repair))
+  }
+
   if options.steps {
-    for step in plan.steps { Console.print(messages.describe_step(step)) }
+    for done, step in plan.steps {
+      invariant Console.print.calls.size == done
+
+      Console.print(messages.describe_step(step))
+    }
+
     flush_output()
   }
 

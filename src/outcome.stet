@@ -10,7 +10,7 @@ import ./rules {
 import ./tracing { Unfinished }
 
 // Which pixel of the first photo is shown at x,y once these patches are applied in turn.
-spec fn origin(patches: [Patch], x: Int, y: Int) -> (Int, Int) {
+pub spec fn origin(patches: [Patch], x: Int, y: Int) -> (Int, Int) {
   Patch { area, from } = patches.last() else return (x, y)
   earlier = patches[..patches.size - 1]
   if area.covers(x, y) {

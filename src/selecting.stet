@@ -9,6 +9,29 @@ data Span { first: LineNumber, last: LineNumber } where first <= last
 // The spans may overlap, and be in any order.
 pub type Lines { spans: List<Span> }
 
+pub spec fn Lines.has(self, line: Int) -> Bool {
+  any span in @spans { span.first <= line <= span.last }
+}
+
+// Whether one of the parts between commas is this number, or this range.
+spec fn says_span(part: [u8], first: Int, last: Int) -> Bool {
+  1 <= first <= last <= 999_999_999 and match part.cut('-') {
+    (number, none) => number.parse_digits(10) == first and last == first
+    (left, some(right)) => left.parse_digits(10) == first and right.parse_digits(10) == last
+  }
+}
+
+spec fn is_span(part: [u8]) -> Bool {
+  any first: Int {
+    any last: Int { says_span(part, first, last) }
+  }
+}
+
+spec fn says_spans(parts: [List<u8>], spans: [Span]) -> Bool {
+  spans.size == parts.size
+    and every index, span in spans { says_span(parts[index], span.first, span.last) }
+}
+
 pub Lines is Shown {
   fn text(self) -> Text { @spans.map(span => "{span.first}-{span.last}").join(",") }
 }
@@ -20,23 +43,64 @@ pub Lines is FromText {
 }
 
 fn parse(text: [u8]) -> Lines? {
+  spec parts = text.parts(',')
+  claim (result is not none) == every part in parts { is_span(part) }
+  claim if result is some(lines) { says_spans(parts, lines.spans) }
+
   var spans = List<Span>()
-  for part in text.split(',') { spans.push(try parse_span(part)) }
+  for part in text.split(',') {
+    invariant spans.size <= parts.size, _rest.remaining() == parts[spans.size..]
+    invariant says_spans(parts[..spans.size], spans)
+
+    spans.push(try parse_span(part))
+  }
+
   Lines { spans }
 }
 
 fn parse_span(text: [u8]) -> Span? {
+  claim if result is some(span) {
+    says_span(text, span.first, span.last)
+  } else {
+    not is_span(text)
+  }
+
   (start, end) = text.cut('-')
   first = try LineNumber.of(try start.parse_digits(10))
   last = try LineNumber.of(try (end else start).parse_digits(10))
   if first <= last { Span { first, last } } else { none }
 }
 
-// Skips each repair that isn't on one of these lines. The repairs have to be in the list's order.
+// Whether `selected` is the same job, with just those repairs skipped that aren't on these lines.
+pub spec fn is_selection(selected: Job, job: Job, lines: Lines) -> Bool {
+  selected.width == job.width
+    and selected.height == job.height
+    and selected.scratches == job.scratches
+    and selected.repairs.size == job.repairs.size
+    and every index, repair in job.repairs {
+      selected.repairs[index] == Repair { ..repair, is_skipped: not lines.has(repair.line) }
+    }
+}
+
 pub fn select(job: Job, lines: Lines) -> Job {
+  proved require every later in 0..job.repairs.size {
+    every earlier in 0..later { job.repairs[earlier].line < job.repairs[later].line }
+  }
+
+  claim is_selection(result, job, lines)
+
   spans = lines.spans.sorted_by(span => span.first)
   var repairs = List<Repair>(), next = 0
-  for repair in job.repairs {
+  for index, repair in job.repairs {
+    invariant 0 <= next <= spans.size, repairs.size == index
+    invariant every span in spans[..next] {
+      every later in job.repairs[index..] { span.last < later.line }
+    }
+
+    invariant every at, done in job.repairs[..index] {
+      repairs[at] == Repair { ..done, is_skipped: not lines.has(done.line) }
+    }
+
     // If the first span that hasn't ended doesn't have this line, no later one can.
     while next < spans.size and spans[next].last < repair.line { next += 1 }
     is_chosen = next < spans.size and spans[next].first <= repair.line
