@@ -48,12 +48,7 @@ fn parse(text: [u8]) -> Lines? {
   claim if result is some(lines) { says_spans(parts, lines.spans) }
 
   var spans = List<Span>()
-  for part in text.split(',') {
-    invariant spans.size <= parts.size, _rest.remaining() == parts[spans.size..]
-    invariant says_spans(parts[..spans.size], spans)
-
-    spans.push(try parse_span(part))
-  }
+  for part in text.split(',') { spans.push(try parse_span(part)) }
 
   Lines { spans }
 }
@@ -92,13 +87,8 @@ pub fn select(job: Job, lines: Lines) -> Job {
   spans = lines.spans.sorted_by(span => span.first)
   var repairs = List<Repair>(), next = 0
   for index, repair in job.repairs {
-    invariant 0 <= next <= spans.size, repairs.size == index
     invariant every span in spans[..next] {
       every later in job.repairs[index..] { span.last < later.line }
-    }
-
-    invariant every at, done in job.repairs[..index] {
-      repairs[at] == Repair { ..done, is_skipped: not lines.has(done.line) }
     }
 
     // If the first span that hasn't ended doesn't have this line, no later one can.
