@@ -46,6 +46,28 @@ Repairs that nearly all borrow from each other cost more: at up to 200 pixels a 
 million patches, in 8 seconds and 1.6 GB. Time also grows with the sum of the repairs' areas, even
 where later ones hide them, by about a second for every 3 billion pixels.
 
+## Trying a few lines
+`write PHOTO REPAIRS -o RECIPE --lines LINES` makes only the repairs on those lines of your list.
+
+    $ tmp/main write example/photo.pgm example/repairs.txt -o tmp/try.recipe --steps --lines 1-2
+    line 2: 5,0 2x2 from 7,0
+    line 1: 1,0 2x2 from 4,0
+    $ tmp/main write example/photo.pgm example/repairs.txt -o tmp/try.recipe --steps --lines 1
+    line 1 is waiting: it borrows from what line 2 can't repair (2 pixels left)
+    line 1: 1,0 1x2 from 4,0
+
+- LINES is line numbers or ranges, with commas between them and no spaces, as in `3,7-9,12`. A
+  number is from 1 to 999,999,999, and a range runs upward and includes both ends. Order and repeats
+  make no difference, and a line that has no repair chooses nothing.
+- The other repairs are *skipped*: they write nothing and aren't reported. The exit code is 0 if
+  every chosen repair is complete, and 1 if not.
+- **A skipped repair's area is still damaged.** A chosen repair that borrows from it is waiting, as
+  line 1 is above. Add the line that the message names to LINES.
+- **Your later choice still wins.** Where a later, skipped repair covers a chosen one, those pixels
+  stay as they were, with no message.
+- The exit code is 2, and nothing is saved, if LINES isn't in that form, if it chooses no repair, or
+  if any line of the list has a mistake.
+
 ## Finding sources
 `suggest PHOTO REPAIRS -o NEW [--within N]` seeks a source for each repair that needs a source or a
 different one. Every other repair keeps its own, even if it's waiting. NEW is your list byte for
@@ -80,18 +102,29 @@ the first line that has one. src/list_format.stet says what a list means.
 **The recipe.** The code that orders the repairs isn't proved. Its patches and its list of
 unfinished repairs are **checked on every run** by an audit, and if they fail, the program panics
 and saves nothing. It's proved that `write` saves just the patches that passed for the list in your
-file, in their order and under the right header, and that whatever passes keeps these rules:
+file and the lines that you chose, in their order and under the right header, and that whatever
+passes keeps these rules:
 
 - No patch copies a pixel that's still marked as damaged at that step. So no repaired pixel's gray
   came from a marked pixel, however often it was copied on the way.
 - No pixel outside the repair areas changes.
 - A repaired pixel ends up the same as the source named by the last repair that covers it. If that
-  source is open, the pixel isn't written.
+  source is open, or that repair is skipped, the pixel isn't written.
 - No pixel is written twice, and no patch overlaps its own source.
-- A requested pixel is left out only if no other way of ordering or dividing your repairs could mend
-  it without copying damage.
-- The unfinished repairs are just those that have pixels left. Each is listed once, with their
-  number.
+- A requested pixel is left out only if no other way of ordering or dividing the repairs that aren't
+  skipped could mend it without copying damage.
+- The unfinished repairs are just those that have pixels left and aren't skipped. Each is listed
+  once, with their number.
+
+**Chosen lines.** LINES is accepted just if it has the form above, and then the skipped repairs are
+just those on no line that it names. If that's all of them, `write` stops with an error and saves
+nothing. For any recipe that passes the audit:
+
+- A pixel changes only if the last repair over it in your whole list is one that you chose.
+- No patch copies damage that any line marks, chosen or not, and only chosen lines are reported.
+
+With every repair chosen, `write` plans the same job as without `--lines`, and its patches and its
+unfinished repairs depend on nothing but that job.
 
 **Suggestions.** It's proved that `suggest` saves the new list that it made for your photo, your
 list and your N, and that:

@@ -26,6 +26,21 @@ P2
 0 5 5 0 6 6 7 7 0 9
 END
 
+"$PROGRAM" write "$example/photo.pgm" "$example/repairs.txt" -o try.recipe --steps --lines 1-2 > out
+diff - out <<'END'
+line 2: 5,0 2x2 from 7,0
+line 1: 1,0 2x2 from 4,0
+END
+
+code=0
+"$PROGRAM" write "$example/photo.pgm" "$example/repairs.txt" -o try.recipe --steps --lines 1 \
+  > out 2>&1 || code=$?
+test "$code" = 1
+diff - out <<'END'
+line 1 is waiting: it borrows from what line 2 can't repair (2 pixels left)
+line 1: 1,0 1x2 from 4,0
+END
+
 "$PROGRAM" suggest "$example/photo.pgm" "$example/repairs.txt" -o new.txt > out
 diff - out <<'END'
 line 3: from 4,2 (mismatch 1)
