@@ -95,15 +95,18 @@ that whole scan takes about a second of one core for each such repair, and a sin
 pixels a side takes 10 seconds.
 
 ## What's proved
+These proofs begin once the command line and the photo have been read, and reading them is only
+tested. They say what a command does if it succeeds. That it succeeds on good input is only tested.
+
 **Reading the list.** The job has every repair and scratch that the list has, and no others, with
 each repair's line and in the list's order. A list is refused only if it has a mistake, and then for
 the first line that has one. src/list_format.stet says what a list means.
 
 **The recipe.** The code that orders the repairs isn't proved. Its patches and its list of
 unfinished repairs are **checked on every run** by an audit, and if they fail, the program panics
-and saves nothing. It's proved that `write` saves just the patches that passed for the list in your
-file and the lines that you chose, in their order and under the right header, and that whatever
-passes keeps these rules:
+and saves nothing. It's proved that the audit is of your list and your chosen lines, and that
+`write` saves just the patches that passed, in their order and under the right header. It's also
+proved that whatever passes keeps these rules:
 
 - No patch copies a pixel that's still marked as damaged at that step. So no repaired pixel's gray
   came from a marked pixel, however often it was copied on the way.
@@ -111,48 +114,56 @@ passes keeps these rules:
 - A repaired pixel ends up the same as the source named by the last repair that covers it. If that
   source is open, or that repair is skipped, the pixel isn't written.
 - No pixel is written twice, and no patch overlaps its own source.
-- A requested pixel is left out only if no other way of ordering or dividing the repairs that aren't
-  skipped could mend it without copying damage.
+- A requested pixel is left out only if the last repair over it is skipped, or couldn't mend it
+  without copying damage, however the repairs were ordered or divided. The covered part of an
+  earlier repair is never used, even as a step on the way.
 - The unfinished repairs are just those that have pixels left and aren't skipped. Each is listed
   once, with their number.
 
-**Chosen lines.** LINES is accepted just if it has the form above, and then the skipped repairs are
-just those on no line that it names. If that's all of them, `write` stops with an error and saves
-nothing. For any recipe that passes the audit:
+**Chosen lines.** LINES is accepted if it has the form above, and refused if not. The repairs on its
+lines are chosen, and all others are skipped. If none is chosen, `write` stops with an error and
+saves nothing. If `--lines` is given twice, only the last is read. For any recipe that passes the
+audit:
 
 - A pixel changes only if the last repair over it in your whole list is one that you chose.
 - No patch copies damage that any line marks, chosen or not, and only chosen lines are reported.
 
-With every repair chosen, `write` plans the same job as without `--lines`, and its patches and its
-unfinished repairs depend on nothing but that job.
+Choosing every repair gives the same patches and the same unfinished repairs as leaving `--lines`
+out.
 
 **Suggestions.** It's proved that `suggest` saves the new list that it made for your photo, your
 list and your N, and that:
 
 - Each source that's found is the winning candidate, by the rules above, and its mismatch is worked
   out as they say. src/match_rules.stet has those rules.
-- A repair is given a source just if it has a candidate, and `write` would report it for a cause
-  other than waiting. That the cause is the right one is only tested.
+- A repair is given a source if it has a candidate, and `write` would say that it needs a source or
+  a different one. No other repair is given one.
 - A suggested source holds no marked pixel, so no recipe that passes the audit for the new list
   leaves that repair unfinished.
 - The gray of a marked pixel never affects a suggestion.
 - The new list has your bytes, except for the last word before any comment on each line that was
   given a source. That it then reads as the same job with those sources is **checked on every run**.
 
-**What you're told.** The command that you give is run, on the files that you name. `replay` exits
-with 0 only if the old replay accepted your recipe and a photo was saved. Unless it stops with an
-error, `write` saves the recipe, and prints a message for each unfinished repair, with its line and
-its count of pixels. It exits with 0 if there are none, and with 1 otherwise. `--steps` prints a
-line for each patch, in order, and it's an error if the system doesn't take them all. In the same
-way, `suggest` prints a line for each source found, in the list's order, and has the messages and
-the exit code that `write` would have for the new list. If any command stops with an error, the exit
-code is 2. If standard error can't be written, the messages are lost and the exit code still tells.
+`suggest` finds the unfinished repairs with the same code as `write`, but doesn't run the audit. So
+that it finds the right ones, in your list and in the new one, is only tested.
 
-**Your files.** No command saves until the system has said that the output is a different file
-from each one that was read, and none changes files in any other way. That trusts the system to
-see through links, and doesn't cover another program that swaps a name in the meantime. In the same
-way, `write` never prints its steps or its unfinished repairs into the recipe, and `suggest` never
-prints into the new list.
+**What you're told.** The command that you give is run, on the files that you name.
+
+- Unless it stops with an error, `write` saves the recipe, and prints a message for each unfinished
+  repair, with its line and its count of pixels. It exits with 0 if there are none, and with 1
+  otherwise.
+- `--steps` prints a line for each patch, and `suggest` a line for each source found, in order.
+  Neither exits with 0 or 1 unless all of those lines were written.
+- `suggest` has the messages and the exit code that `write` would have for the new list.
+- `replay` exits with 0 only if the old replay accepted your recipe and a photo was saved.
+- If a command stops with an error, the exit code is 2. If standard error can't be written, the
+  messages are lost and the exit code still tells.
+
+**Your files.** A command saves only after the system has said that the output isn't one of the
+files that were read, and it has no other way to change a file. `write` never prints its steps or
+its unfinished repairs into the recipe, and `suggest` never prints its sources or its unfinished
+repairs into the new list. This trusts the system to see through links. It doesn't protect a file
+that you pipe in or redirect the printed lines to, or whose name another program swaps meanwhile.
 
 ## What's checked at run time
 Those proofs are about what copying a rectangle means, and not about the C code. So every recipe is
