@@ -482,3 +482,41 @@ test "whatever fails, the new list is the last one or a whole one" with scenario
     check_all_or_nothing("suggest photo list -o new")
   })
 }
+
+// Expects a command to refuse the file `out` for this reason, and to leave its bytes alone.
+fn expect_kept(command: Str, out: Str, reason: Str, input: [u8] = []) {
+  path = system.any_path(out)
+  before = read_through_links(path)
+  expect run_command("{command} -o {out}", input: input) == refused("{out}: {reason}")
+  expect read_through_links(path) == before
+}
+
+const not_a_recipe = "it's not a recipe, so it won't be replaced"
+const not_a_photo = "it's not a photo, so it won't be replaced"
+const not_a_list = "it's not a list, so it won't be replaced"
+
+const original = "P2\n12 1\n99\n30 31 32 33 34 35 36 37 38 39 40 41\n"
+
+const handmade = """
+  repair 0,0 2x1 from 3,0
+  repair 4,0 2x1 from 6,0
+  repair 8,0 1x1 from ?
+  repair 9,0 1x1 from 8,0
+  """
+
+fn with_workbench(scene: fn()) {
+  files = [("photo", ramp.bytes), ("original", original.bytes), ("list", handmade.bytes)]
+  scenarios.run(main, autostart: false, files: files, scene)
+}
+
+test "a slip in -o doesn't replace a photo, a list or a recipe with something else" with scenarios {
+  with_workbench(() => {
+    write_file("new", handmade)
+    write_file("recipe", Legacy.save(12, 1, []))
+    expect_kept("write photo list --steps --lines 1-2", "original", not_a_recipe)
+    expect_kept("write photo new", "list", not_a_recipe)
+    expect_kept("suggest photo list", "original", not_a_list)
+    expect_kept("suggest photo list", "recipe", not_a_list)
+    expect_kept("replay photo recipe", "list", not_a_photo)
+  })
+}
