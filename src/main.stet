@@ -4,6 +4,7 @@
 import cli
 import io
 import system
+import ./file_kinds
 import ./jobs { Job }
 import ./legacy { Legacy }
 import ./list_format
@@ -51,6 +52,25 @@ claim before io.save(out, _, _) {
 claim before io.read(_, _) { io.save never called }
 claim never uses files except [io.read, io.is_same_file, io.save]
 
+// Nor does one replace an ordinary file of another kind, whatever that holds.
+// - It takes the system's word for what the file is and holds, at the time that it asks.
+claim before io.save(out, contents, _) inside save {
+  was_no_ordinary_file(out) or was_printed_stream(out) or every file: List<u8> {
+    if io.holds(out.display(), file) { file_kinds.may_replace(contents, file) }
+  }
+}
+
+spec fn was_no_ordinary_file(out: Path) -> Bool {
+  last io.stat(out) returned found and found?.kind != some(:file)
+}
+
+// What's saved to standard output or standard error is printed there, and replaces no file.
+spec fn was_printed_stream(out: Path) -> Bool {
+  is_descriptor(out.display())
+    and (io.is_same_file(out, standard_output()) returned true
+      or io.is_same_file(out, standard_error()) returned true)
+}
+
 // A file that the command can't use, and why.
 type BadFile { name: Text, reason: Text }
 
@@ -60,6 +80,12 @@ fn bad_file(file: cli.File, reason: Str) -> BadFile { BadFile { name: file.text(
 fn standard_output() -> Path { "/dev/stdout" }
 fn standard_error() -> Path { "/dev/stderr" }
 fn nowhere() -> Path { "/dev/null" }
+
+// Whether a path names a stream that's already open, and not the file that it was redirected to.
+fn is_descriptor(path: Str) -> Bool {
+  names = path.split('/').filter(name => name != "" and name != ".")
+  path.starts_with("/") and names is ["dev", "stdout"] | ["dev", "stderr"] | ["dev", "fd", _]
+}
 
 fn read_photo(file: cli.File) -> Photo {
   pgm.decode(io.read(file.path())) catch pgm.Problem(problem) {

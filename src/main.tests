@@ -520,3 +520,28 @@ test "a slip in -o doesn't replace a photo, a list or a recipe with something el
     expect_kept("replay photo recipe", "list", not_a_photo)
   })
 }
+
+test "whatever the output holds, it's replaced just if it's empty or of the kind that's saved" (
+  seed: u64,
+) with scenarios {
+  file = model.random_file(seed)
+  with_workbench(() => {
+    write_file("list", "repair 0,0 1x1 from 5,0")
+    write_file("recipe", Legacy.save(12, 1, []))
+    (command, is_same_kind, reason) = each(
+      ("write photo list", file.starts_with("PPR1"), not_a_recipe),
+      ("suggest photo list", model.looks_like_a_list(file), not_a_list),
+      ("replay photo recipe", file.starts_with("P2") or file.starts_with("P5"), not_a_photo),
+    )
+    write_file("old", file)
+    out = each("old", "link")
+    if out == "link" { make_link(each(Link.all), "old", at: "link") }
+    if file.is_empty() or is_same_kind {
+      expect run_command("{command} -o fresh") == CommandResult {}
+      expect run_command("{command} -o {out}") == CommandResult {}
+      expect read_through_links(system.any_path(out)) == read_through_links("fresh")
+    } else {
+      expect_kept(command, out, reason)
+    }
+  })
+}

@@ -228,3 +228,44 @@ pub fn best_source(photo: Photo, job: Job, repair: Repair, within: Int) -> (Poin
   (total, _, y, x) = try ranks.sorted().first()
   (Point { x, y }, total, rim.size)
 }
+
+// Whether a file's first word outside comments, if it has one, is one that a list begins with.
+pub fn looks_like_a_list(file: [u8]) -> Bool {
+  for line in (file.strip_prefix("\u{feff}") else file).split('\n') {
+    if line.cut('#').0.words().first() is some(word) {
+      return word == "repair" or word == "scratch"
+    }
+  }
+
+  true
+}
+
+// A file that's made of the beginnings of each kind, near misses, and what may come before a word.
+pub fn random_file(seed: u64) -> List<u8> {
+  pieces: List<Text> = [
+    "PPR1",
+    "PPR",
+    "P2",
+    "P5",
+    "P6",
+    "repair",
+    "scratch",
+    "rep",
+    "s",
+    "\u{feff}",
+    "\0",
+    "#",
+    "# repair\n",
+    " ",
+    "\t",
+    "\n",
+    "\r",
+    "\u{b}",
+    "\u{c}",
+    " ".repeat(4090),
+    "#{"-".repeat(9000)}\n",
+  ]
+  var rng = random.new(seed), file = List<u8>()
+  for _ in 0..rng.below(5) { file.extend(pieces[rng.below(pieces.size)]) }
+  file
+}
