@@ -20,6 +20,7 @@
 10. With `--lines`, no pixel changes outside the areas of the repairs that I chose.
 11. Choosing all of my repairs gives the same recipe, messages and exit code as leaving `--lines`
     out.
+12. No command replaces a file of mine with one of another kind.
 
 ## Other rules
 - Every pixel of a repair area is damaged until a patch covers it. So a repair never borrows the old
@@ -58,5 +59,11 @@
   quietly with 141. The unfinished repairs are reported first.
 - The recipe or the new list may go to standard output or standard error, but is refused if steps,
   sources or messages would be printed there too. /dev/null can take both.
+- An output counts as standard output or standard error only under a name such as /dev/stdout or
+  /dev/fd/1. A file is checked like any other if it's given by its own name, even when a stream is
+  redirected to it, or as /dev/stdin or another descriptor, since saving there would replace it.
+- In telling whether an output is a list, a comment runs to the next LF. A file of only blanks and
+  comments is a list, but isn't empty, so only `suggest` replaces it.
+- The output is checked just before it's saved, so a mistake in an input is reported first.
 - `replay` applies any recipe as it stands, with no check for damage. It saves a binary or a plain
   photo to match its input, without the comments.

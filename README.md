@@ -46,6 +46,21 @@ Repairs that nearly all borrow from each other cost more: at up to 200 pixels a 
 million patches, in 8 seconds and 1.6 GB. Time also grows with the sum of the repairs' areas, even
 where later ones hide them, by about a second for every 3 billion pixels.
 
+## What an output may replace
+A command never saves over one of its own inputs. It replaces any other ordinary file, also through
+a link, only if that's empty or of the kind that the command saves:
+
+- `write` replaces a *recipe*, which begins with `PPR1`.
+- `replay` replaces a *photo*, which begins with `P2` or `P5`.
+- `suggest` replaces a *list*, whose first word outside comments, if it has one, is `repair` or
+  `scratch`. A byte order mark may come first.
+
+Otherwise, or if the file can't be read, it exits with 2 and saves nothing. Devices, pipes, standard
+output and standard error aren't checked.
+
+**A file of the same kind is still replaced, without a word.** Running `suggest` again loses your
+edits to its new list, and `replay` will save over another photo, even an original.
+
 ## Trying a few lines
 `write PHOTO REPAIRS -o RECIPE --lines LINES` makes only the repairs on those lines of your list.
 
@@ -87,7 +102,7 @@ would report it.
 
 **Matching sees only the rim.** It never looks inside a candidate, so a source may hold a detail or
 an unmarked blemish, even with a mismatch of 0. Look at the repaired photo. To reject a source, mark
-it as a `scratch` in NEW, and run `suggest` on that.
+it as a `scratch` in NEW, and run `suggest` on that, with another name for its output.
 
 On a 24-megapixel scan, 4,500 open sources of 30 pixels a side take about 2 seconds on four cores,
 or 4 on one, and 260 MB. Time grows with the rim's size times the number of candidates. Searching
@@ -160,10 +175,14 @@ that it finds the right ones, in your list and in the new one, is only tested.
   messages are lost and the exit code still tells.
 
 **Your files.** A command saves only after the system has said that the output isn't one of the
-files that were read, and it has no other way to change a file. `write` never prints its steps or
-its unfinished repairs into the recipe, and `suggest` never prints its sources or its unfinished
-repairs into the new list. This trusts the system to see through links. It doesn't protect a file
-that you pipe in or redirect the printed lines to, or whose name another program swaps meanwhile.
+inputs that were read, and it has no other way to change a file. It saves over an ordinary file only
+if that's empty, or of the same kind as what's saved. src/file_kinds.stet says what the kinds are.
+`write` never prints its steps or its unfinished repairs into the recipe, and `suggest` never prints
+its sources or its unfinished repairs into the new list.
+
+This trusts the system to see through links. It doesn't protect a file that you redirect standard
+output or standard error to, one that another program changes meanwhile, or one that you pipe in if
+it's of the kind that's saved.
 
 ## What's checked at run time
 Those proofs are about what copying a rectangle means, and not about the C code. So every recipe is
@@ -184,5 +203,7 @@ replay accepted them. That the check compares the pictures correctly is only tes
   saves.
 - That symbolic and hard links to an input are refused, on a simulated disk and on a real one, and
   that a crash or a failing disk leaves the old recipe or the new one.
+- That a file of the right kind does get replaced, and which names for the output count as standard
+  output or standard error.
 - That a full disk under `--steps` or `suggest` is reported, and that a standard stream is known by
   its other names, on a real system.

@@ -40,3 +40,54 @@ spec fn has_word(file: [u8], word: [u8], at: Int) -> Bool {
 pub spec fn may_replace(contents: [u8], file: [u8]) -> Bool {
   file.size == 0 or any kind: Kind { is_of_kind(file, kind) and is_of_kind(contents, kind) }
 }
+
+const byte_order_mark = "\u{feff}"
+
+// Returns none if the file is of no kind. One that has no word, or is empty, is a list.
+pub fn kind_of(file: [u8]) -> Kind? {
+  claim every kind: Kind { is_of_kind(file, kind) == (result == kind) }
+
+  if file.starts_with("PPR1") { return :recipe }
+  if file.starts_with("P2") or file.starts_with("P5") { return :photo }
+  rest = file[first_word(file)..]
+  if rest.is_empty() or begins_with_word(rest, "repair") or begins_with_word(rest, "scratch") {
+    return :list
+  }
+
+  none
+}
+
+// Whether this much of a file's beginning is enough to tell its kind.
+pub fn shows_kind(start: [u8]) -> Bool {
+  claim if result {
+    every file: List<u8> {
+      every kind: Kind {
+        if appears_at(file, start, 0) { is_of_kind(file, kind) == is_of_kind(start, kind) }
+      }
+    }
+  }
+
+  start.size - first_word(start) > "scratch".size
+}
+
+// Returns where the first word outside comments begins, or the file's size if it has none.
+fn first_word(file: [u8]) -> Size {
+  claim result <= file.size, has_no_word_before(file, result)
+  claim result == file.size or is_in_word(file, result)
+
+  var at = if file.starts_with(byte_order_mark) { byte_order_mark.size } else { 0 }
+  while at < file.size and ends_a_word(file[at]) {
+    // A comment is skipped whole, so any that has begun by here is about to end.
+    invariant at == file.size or file[at] == '\n' or not is_in_comment(file, at - 1)
+
+    at += if file[at] == '#' { file[at..].find_or_end('\n') } else { 1 }
+  }
+
+  at
+}
+
+fn begins_with_word(text: [u8], word: [u8]) -> Bool {
+  text.starts_with(word) and (text.size == word.size or ends_a_word(text[word.size]))
+}
+
+fn ends_a_word(byte: u8) -> Bool { byte.is_space() or byte == '#' }

@@ -4,7 +4,7 @@
 import cli
 import io
 import system
-import ./file_kinds
+import ./file_kinds { Kind, is_of_kind }
 import ./jobs { Job }
 import ./legacy { Legacy }
 import ./list_format
@@ -50,7 +50,8 @@ claim before io.save(out, _, _) {
 }
 
 claim before io.read(_, _) { io.save never called }
-claim never uses files except [io.read, io.is_same_file, io.save]
+claim before io.open(_) { io.save never called }
+claim never uses files except [io.read, io.is_same_file, io.stat, io.open, io.File.read_at, io.save]
 
 // Nor does one replace an ordinary file of another kind, whatever that holds.
 // - It takes the system's word for what the file is and holds, at the time that it asks.
@@ -128,13 +129,54 @@ fn apply_lines(file: cli.File, job: Job, lines: Lines?) -> Job {
 }
 
 fn save(out: cli.File, contents: [u8], inputs: [cli.File]) {
+  is_printed = is_printed_stream(out.path())
   for input in inputs {
     if io.is_same_file(out.path(), input.path()) {
       fail bad_file(out, "the output would overwrite an input")
     }
   }
 
+  if not is_printed and io.stat(out.path())?.kind == some(:file) {
+    check_kind(out, file_kinds.kind_of(contents) else panic("each command saves a known kind"))
+  }
+
   io.save(out.path(), contents)
+}
+
+fn is_printed_stream(path: Path) -> Bool {
+  is_descriptor(path.display())
+    and (io.is_same_file(path, standard_output()) or io.is_same_file(path, standard_error()))
+}
+
+// Refuses an ordinary file unless it's empty or of this kind.
+fn check_kind(out: cli.File, kind: Kind) {
+  start = read_start(out.path()) catch e {
+    fail bad_file(out, "it can't be read ({e.reason}), so it counts as not a {kind.name}")
+  }
+
+  if not start.is_empty() and file_kinds.kind_of(start) != kind {
+    fail bad_file(out, "it's not a {kind.name}, so it won't be replaced")
+  }
+}
+
+// Reads enough of a file to tell its kind, since the whole of it may not fit in memory.
+fn read_start(path: Path) -> List<u8> {
+  claim every whole: List<u8> {
+    if succeeds and io.holds(path.display(), whole) {
+      result.is_empty() == whole.is_empty()
+        and every kind: Kind { is_of_kind(result, kind) == is_of_kind(whole, kind) }
+    }
+  }
+
+  file = io.open(path)
+  var wanted = 4096
+  loop {
+    var start = List.filled(wanted, u8(0))
+    count = file.read_at(0, edit start)
+    start.truncate(count)
+    if count < wanted or file_kinds.shows_kind(start) { return start }
+    wanted *= 2
+  }
 }
 
 // Refuses an output that's the same file as a stream which will be printed to.

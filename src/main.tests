@@ -226,10 +226,10 @@ test "no command overwrites an input through a link, whichever name is the link"
   })
 }
 
-test "a link to some other file can be the output" with scenarios {
+test "a link to some other recipe can be the output" with scenarios {
   with_photo(() => {
     write_file("list", "")
-    write_file("recipe", "the last one")
+    write_file("recipe", Legacy.save(3, 2, []))
     make_link(:symbolic, "recipe", at: "link")
     expect run_command("write photo list -o link") == CommandResult {}
     expect read_file_bytes("recipe") == Legacy.save(6, 1, [])
@@ -542,6 +542,28 @@ test "whatever the output holds, it's replaced just if it's empty or of the kind
       expect read_through_links(system.any_path(out)) == read_through_links("fresh")
     } else {
       expect_kept(command, out, reason)
+    }
+  })
+}
+
+test "an output that can't be read is refused, even if it's of the right kind" with scenarios {
+  with_workbench(() => {
+    write_file("recipe", Legacy.save(3, 2, []))
+    main_host().run_function(() => file_details.chmod("recipe", 0o200))
+    expect run_command("write photo list -o recipe")
+      == refused("recipe: it can't be read (access is denied), so it counts as not a recipe")
+    expect read_file_bytes("recipe") == Legacy.save(3, 2, [])
+  })
+}
+
+test "a list's first word counts wherever it falls in the file" with scenarios {
+  with_workbench(() => {
+    write_file("list", "")
+    for blanks in [0, 4088, 4089, 4090, 4095, 4096, 8185, 100_000] {
+      write_file("new", "{" ".repeat(blanks)}scratched")
+      expect_kept("suggest photo list", "new", not_a_list)
+      write_file("new", "{" ".repeat(blanks)}scratch")
+      expect run_command("suggest photo list -o new") == CommandResult {}
     }
   })
 }
