@@ -567,3 +567,21 @@ test "a list's first word counts wherever it falls in the file" with scenarios {
     }
   })
 }
+
+test "a second --lines adds to the first, and doesn't excuse a mistake in it" with scenarios {
+  with_photo(() => {
+    result = write_lines(sky, "bad --lines 3")
+    expect result.exit_code == 2 and result.stdout == "" and result.stderr.contains("--lines")
+    expect read_file("recipe") is none
+
+    expect write_lines(sky, "4 --lines 3") == CommandResult {
+      exit_code: 1,
+      stdout: "line 3: 4,0 2x1 from 6,0\n",
+      stderr: "line 4 needs a source (1 pixel left)\n",
+    }
+
+    expect write_lines(sky, "2 --lines 3 --lines 9")
+      == CommandResult { stdout: "line 3: 4,0 2x1 from 6,0\nline 2: 0,0 2x1 from 3,0\n" }
+    expect write_lines(sky, "1 --lines 9") == refused("list: there's no repair on the chosen lines")
+  })
+}
