@@ -1,5 +1,6 @@
 // These tests run the real main, and the real C code, on a simulated machine.
 import file_details
+import random
 import server/scenarios {
   main_host, CommandResult, check_all_or_nothing, read_file, read_file_bytes, run_command,
   write_file,
@@ -583,5 +584,35 @@ test "a second --lines adds to the first, and doesn't excuse a mistake in it" wi
     expect write_lines(sky, "2 --lines 3 --lines 9")
       == CommandResult { stdout: "line 3: 4,0 2x1 from 6,0\nline 2: 0,0 2x1 from 3,0\n" }
     expect write_lines(sky, "1 --lines 9") == refused("list: there's no repair on the chosen lines")
+  })
+}
+
+// Each part is a number or a range, or now and then is malformed.
+fn random_lines(edit rng: random.Rng) -> Text {
+  var parts = List<Text>()
+  for _ in 0..=rng.below(2) {
+    first = 1 + rng.below(9)
+    parts.push(match rng.below(12) {
+      0 => ["", "0", "bad", "3-2", "3-"][rng.below(5)]
+      1..=4 => "{first}-{first + rng.below(3)}"
+      else => "{first}"
+    })
+  }
+
+  parts.join(",")
+}
+
+test "giving --lines several times is the same as giving it once, with commas between" (seed: u64)
+    with scenarios {
+  var rng = random.new(seed), given = List<Text>()
+  for _ in 0..2 + rng.below(3) { given.push(random_lines(edit rng)) }
+
+  job = model.random_job(seed)
+  with_photo(() => {
+    write_file("photo", binary_photo(job, model.points(job)))
+    write_file("list", model.list_for(job))
+    expect run_command("write photo list -o several --steps --lines={given.join(" --lines=")}")
+      == run_command("write photo list -o once --steps --lines={given.join(",")}")
+    expect read_file_bytes("several") == read_file_bytes("once")
   })
 }
