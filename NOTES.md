@@ -21,6 +21,7 @@
 11. Choosing all of my repairs gives the same recipe, messages and exit code as leaving `--lines`
     out.
 12. No command replaces a file of mine with one of another kind.
+13. Giving `--lines` several times is the same as giving it once, with commas between.
 
 ## Other rules
 - Every pixel of a repair area is damaged until a patch covers it. So a repair never borrows the old
@@ -34,8 +35,8 @@
   in the usual words, even if the two would form a circle.
 - A skipped repair still wins over an earlier one, so a chosen repair is trimmed around it. A chosen
   repair wins over an earlier skipped one, and what it writes there can be borrowed.
-- A number in LINES may have leading zeros. If `--lines` is given twice, the last one counts, as
-  with `-o`.
+- A number in LINES may have leading zeros.
+- If `-o` or `--within` is given twice, the last one counts.
 - A scratch that no repair covers and none borrows from stays in the photo, and isn't reported.
 - Each pixel is written once, so an earlier repair is trimmed around a later one, and a scratch
   under the source of the trimmed part doesn't matter.

@@ -74,6 +74,7 @@ edits to its new list, and `replay` will save over another photo, even an origin
 - LINES is line numbers or ranges, with commas between them and no spaces, as in `3,7-9,12`. A
   number is from 1 to 999,999,999, and a range runs upward and includes both ends. Order and repeats
   make no difference, and a line that has no repair chooses nothing.
+- Giving `--lines` several times is the same as giving it once, with commas between.
 - The other repairs are *skipped*: they write nothing and aren't reported. The exit code is 0 if
   every chosen repair is complete, and 1 if not.
 - **A skipped repair's area is still damaged.** A chosen repair that borrows from it is waiting, as
@@ -135,10 +136,10 @@ proved that whatever passes keeps these rules:
 - The unfinished repairs are just those that have pixels left and aren't skipped. Each is listed
   once, with their number.
 
-**Chosen lines.** LINES is accepted if it has the form above, and refused if not. The repairs on its
-lines are chosen, and all others are skipped. If none is chosen, `write` stops with an error and
-saves nothing. If `--lines` is given twice, only the last is read. For any recipe that passes the
-audit:
+**Chosen lines.** LINES is accepted if it has the form above, and refused if not. The repairs on the
+lines of any LINES are chosen, and all others are skipped. If none is chosen, `write` stops with an
+error and saves nothing. That every `--lines` on the command line is read is only tested. For any
+recipe that passes the audit:
 
 - A pixel changes only if the last repair over it in your whole list is one that you chose.
 - No patch copies damage that any line marks, chosen or not, and only chosen lines are reported.

@@ -1,4 +1,4 @@
-// patch-order write PHOTO REPAIRS --out FILE [--steps] [--lines LINES]
+// patch-order write PHOTO REPAIRS --out FILE [--steps] [--lines LINES]...
 // patch-order suggest PHOTO REPAIRS --out FILE [--within N]
 // patch-order replay PHOTO RECIPE --out FILE
 import cli
@@ -23,9 +23,9 @@ type Command =
   | replay(photo: cli.File, recipe: cli.File, Replay)     // apply a recipe with the old replay
 
 data Write {
-  out: cli.File,  // where to save the recipe
-  steps: Bool,    // list the recipe's patches
-  lines: Lines?,  // make only the repairs on these lines of the list, as in 3,7-9,12
+  out: cli.File,       // where to save the recipe
+  steps: Bool,         // list the recipe's patches
+  lines: List<Lines>,  // make only the repairs on these lines of the list, as in 3,7-9,12
 }
 
 data Suggest {
@@ -221,7 +221,7 @@ fn write(photo_file: cli.File, repairs_file: cli.File, options: Write) -> u8 {
     out == options.out.path() and any planning.plan(job, pixels) returned plan {
       (any apply_lines(_, whole, _) returned _ {
         was_read(whole, pixels, photo_file, repairs_file)
-          and is_asked_for(job, whole, options.lines)
+          and is_asked_for(job, whole, selecting.add_up(options.lines))
       })
         and contents == plan.recipe
         and plan.is_right_for(job)
@@ -275,7 +275,8 @@ fn write(photo_file: cli.File, repairs_file: cli.File, options: Write) -> u8 {
   photo = read_photo(photo_file)
   list = io.read(repairs_file.path())
   listed = parse_job(repairs_file, list, photo)
-  plan = planning.plan(apply_lines(repairs_file, listed, options.lines), photo.pixels)
+  lines = selecting.add_up(options.lines)
+  plan = planning.plan(apply_lines(repairs_file, listed, lines), photo.pixels)
   clash = "the steps or messages would be printed into the recipe"
   if options.steps { check_apart(options.out, standard_output(), clash) }
   if not plan.unfinished.is_empty() { check_apart(options.out, standard_error(), clash) }

@@ -333,9 +333,12 @@ test "--lines saves nothing if it's malformed, it chooses nothing or any line ha
   })
 }
 
-test "if --lines is given twice, the last one counts" with scenarios {
+test "if -o or --within is given twice, the last one counts" with scenarios {
   with_photo(() => {
-    expect write_lines(sky, "2 --lines 3") == CommandResult { stdout: "line 3: 4,0 2x1 from 6,0\n" }
+    list = "repair 0,0 1x1 from ?\nscratch 1,0 1x1"
+    expect run_suggest(flat(3, 1), list, "--within 1 --within 0 -o last").exit_code == 1
+    expect read_file("new") is none and read_file("last") == list
+    expect run_suggest(flat(3, 1), list, "--within 0 --within 1").exit_code == 0
   })
 }
 

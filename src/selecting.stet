@@ -66,6 +66,19 @@ fn parse_span(text: [u8]) -> Span? {
   if first <= last { Span { first, last } } else { none }
 }
 
+// Returns all the lines that were given, or none if --lines was left out.
+pub fn add_up(given: [Lines]) -> Lines? {
+  claim (result is none) == given.is_empty()
+  claim if result is some(all) {
+    every line: Int {
+      all.has(line) == any lines in given { lines.has(line) }
+    }
+  }
+
+  if given.is_empty() { return none }
+  Lines { spans: given.flat_map(lines => lines.spans) }
+}
+
 // Whether `selected` is the same job, with just those repairs skipped that aren't on these lines.
 pub spec fn is_selection(selected: Job, job: Job, lines: Lines) -> Bool {
   selected.width == job.width
