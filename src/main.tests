@@ -619,3 +619,36 @@ test "giving --lines several times is the same as giving it once, with commas be
     expect read_file_bytes("several") == read_file_bytes("once")
   })
 }
+
+test "a skipped line isn't blamed, whatever its own source, and a chosen one still is"
+    with scenarios {
+  with_workbench(() => {
+    expect run_command("write original list -o recipe --steps --lines 1") == CommandResult {
+      exit_code: 1,
+      stdout: "line 1: 0,0 1x1 from 3,0\n",
+      stderr: "line 1 is waiting: it borrows from line 2, which is skipped (1 pixel left)\n",
+    }
+
+    expect run_command("write photo list -o recipe --steps --lines 4") == CommandResult {
+      exit_code: 1,
+      stderr: "line 4 is waiting: it borrows from line 3, which is skipped (1 pixel left)\n",
+    }
+
+    expect run_command("write photo list -o recipe --steps --lines 3-4") == CommandResult {
+      exit_code: 1,
+      stderr: "line 3 needs a source (1 pixel left)\n"
+        + "line 4 is waiting: it borrows from what line 3 can't repair (1 pixel left)\n",
+    }
+  })
+}
+
+test "a repair that waits for a skipped line and a chosen one names the first that it meets"
+    with scenarios {
+  with_photo(() => {
+    list = "repair 0,0 2x1 from 4,0\nrepair 4,0 1x1 from ?\nrepair 5,0 1x1 from ?"
+    expect write_lines(list, "1,3").stderr.lines()[0]
+      == "line 1 is waiting: it borrows from line 2, which is skipped (2 pixels left)"
+    expect write_lines(list, "1,2").stderr.lines()[0]
+      == "line 1 is waiting: it borrows from what line 2 can't repair (2 pixels left)"
+  })
+}
