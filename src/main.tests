@@ -652,3 +652,33 @@ test "a repair that waits for a skipped line and a chosen one names the first th
       == "line 1 is waiting: it borrows from what line 2 can't repair (2 pixels left)"
   })
 }
+
+test "whatever is chosen, what a message says of another line is true" with scenarios {
+  var said_skipped = 0, said_unable = 0
+  with_photo(() => {
+    for seed in 0..60 {
+      job = model.skip_some(model.roomy_job(u64(seed)), u64(seed))
+      chosen = job.repairs.filter(repair => not repair.is_skipped)
+      if chosen.is_empty() { continue }
+      write_file("photo", binary_photo(job, model.points(job)))
+      write_file("list", model.list_for(job))
+      lines = chosen.map(repair => "{repair.line}").join(",")
+      for message in run_command("write photo list -o recipe --lines {lines}").stderr.lines() {
+        for other in job.repairs {
+          if message.contains("line {other.line}, which is skipped") {
+            expect other.is_skipped
+            said_skipped += 1
+          }
+
+          if message.contains("line {other.line} can't repair") {
+            expect not other.is_skipped and not model.pixels_left(job, other).is_empty()
+            said_unable += 1
+          }
+        }
+      }
+    }
+  })
+
+  // The jobs have to reach the cases that this test is about.
+  expect said_skipped > 30 and said_unable > 10
+}
