@@ -1,9 +1,7 @@
 # Notes
 
 ## Open questions about the spec
-- With `--lines`, should I be told when a later, skipped repair covers a chosen one? By rule 3 those
-  pixels are the skipped repair's, so today they stay as they were with no message, and the chosen
-  repair counts as complete, even if it writes nothing.
+None.
 
 ## Rules that must always hold
 1. No patch copies a pixel that is still marked as damaged at that step.
@@ -22,6 +20,7 @@
     out.
 12. No command replaces a file of mine with one of another kind.
 13. Giving `--lines` several times is the same as giving it once, with commas between.
+14. I'm never told that a skipped line can't repair something, or that a chosen line is skipped.
 
 ## Other rules
 - Every pixel of a repair area is damaged until a patch covers it. So a repair never borrows the old
@@ -32,9 +31,10 @@
   its source alone, even if that's `?`.
 - `--lines` leaves all of the list's damage marked: every scratch, on whatever line, and every
   skipped repair's area. A chosen repair that borrows from a skipped one is waiting for that line,
-  in the usual words, even if the two would form a circle.
-- A skipped repair still wins over an earlier one, so a chosen repair is trimmed around it. A chosen
-  repair wins over an earlier skipped one, and what it writes there can be borrowed.
+  which is said to be skipped whatever its own source, even if the two would form a circle.
+- A skipped repair still wins over an earlier one, so a chosen repair is trimmed around it, with no
+  message, and counts as complete even if that leaves it nothing to write. A chosen repair wins over
+  an earlier skipped one, and what it writes there can be borrowed.
 - A number in LINES may have leading zeros.
 - If `-o` or `--within` is given twice, the last one counts.
 - A scratch that no repair covers and none borrows from stays in the photo, and isn't reported.

@@ -68,7 +68,7 @@ edits to its new list, and `replay` will save over another photo, even an origin
     line 2: 5,0 2x2 from 7,0
     line 1: 1,0 2x2 from 4,0
     $ tmp/main write example/photo.pgm example/repairs.txt -o tmp/try.recipe --steps --lines 1
-    line 1 is waiting: it borrows from what line 2 can't repair (2 pixels left)
+    line 1 is waiting: it borrows from line 2, which is skipped (2 pixels left)
     line 1: 1,0 1x2 from 4,0
 
 - LINES is line numbers or ranges, with commas between them and no spaces, as in `3,7-9,12`. A

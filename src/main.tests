@@ -297,7 +297,7 @@ test "a chosen repair waits for a skipped one, and doesn't copy its damage" with
     expect write_lines(list, "2") == CommandResult {
       exit_code: 1,
       stdout: "line 2: 0,0 1x1 from 3,0\n",
-      stderr: "line 2 is waiting: it borrows from what line 3 can't repair (1 pixel left)\n",
+      stderr: "line 2 is waiting: it borrows from line 3, which is skipped (1 pixel left)\n",
     }
 
     expect_replay("13 11 12 13 14 15 16 17 18 19 20 21")

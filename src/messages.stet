@@ -22,7 +22,8 @@ pub fn describe_unfinished(repair: Unfinished) -> Text {
     :open => "needs a source"
     :scratch(point) => "needs a different source: it would copy the scratch at {point}"
     :circle(point) => "needs a different source: the sources of {point} go round in a circle"
-    :waiting(line) => "is waiting: it borrows from what line {line} can't repair"
+    :waiting(line, true) => "is waiting: it borrows from line {line}, which is skipped"
+    :waiting(line, false) => "is waiting: it borrows from what line {line} can't repair"
   }
 
   "line {repair.line} {reason} ({repair.pixels_left.with_noun("pixel")} left)"

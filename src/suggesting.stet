@@ -23,7 +23,7 @@ pub data Revision {
 // Whether these reports say that a repair needs a source, or a different one.
 pub spec fn is_in_need(reports: [Unfinished], repair: Repair) -> Bool {
   any report in reports {
-    report.line == repair.line and report.cause is not :waiting(_)
+    report.line == repair.line and report.cause is not :waiting(_, _)
   }
 }
 
@@ -107,7 +107,7 @@ pub fn Suggestion.to_edit(self) -> Edit { Edit { line: @line, from: @source.from
 
 table needs_source(cause: Cause) -> Bool {
   :open or :scratch(_) or :circle(_) => true
-  :waiting(_)                        => false
+  :waiting(_, _)                     => false
 }
 
 fn find_sources(job: Job, photo: Photo, reports: [Unfinished], reach: Reach) -> List<Suggestion> {

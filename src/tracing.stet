@@ -7,10 +7,11 @@ import ./grid { Grid }
 import ./jobs { Job, Repair }
 
 pub type Cause =
-  | open                 // It has no source yet.
-  | scratch(Point)       // It copies this pixel, which is damaged and has no repair.
-  | circle(Point)        // The sources of this pixel of its own lead back to that pixel.
-  | waiting(line: Size)  // It borrows from a part of that repair which is skipped or can't be made.
+  | open            // It has no source yet.
+  | scratch(Point)  // It copies this pixel, which is damaged and has no repair.
+  | circle(Point)   // The sources of this pixel of its own lead back to that pixel.
+  // It borrows from that line's repair, which is skipped, or else can't repair that part.
+  | waiting(line: Size, is_skipped: Bool)
 
 // A repair that can't be made in full.
 pub data Unfinished { line: Size, pixels_left: Size, cause: Cause }
@@ -80,7 +81,8 @@ fn Tracer.follow(edit self, start: Point) {
       @give_up(point, :circle(point))
       is_in_circle = point != end
     } else {
-      @give_up(point, :waiting(@choices.job.repairs[@choices.winner(source)].line))
+      lender = @choices.job.repairs[@choices.winner(source)]
+      @give_up(point, :waiting(lender.line, lender.is_skipped))
     }
   }
 }
@@ -93,7 +95,7 @@ fn Tracer.give_up(edit self, point: Point, cause: Cause) {
   setback.pixels_left += 1
   replaces = match setback.cause {
     none => true
-    some(first) => first is :waiting(_) and cause is not :waiting(_)
+    some(first) => first is :waiting(_, _) and cause is not :waiting(_, _)
   }
 
   if replaces { setback.cause = cause }

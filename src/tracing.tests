@@ -17,7 +17,7 @@ test "a scratch that's repaired can be borrowed from" {
 test "repairs that swap areas are a circle, and one that borrows from them only waits" {
   expect unfinished("repair 0,0 1x1 from 2,0\nrepair 2,0 2x1 from 4,0\nrepair 4,0 2x1 from 2,0")
     == [
-      Unfinished { line: 1, pixels_left: 1, cause: :waiting(2) },
+      Unfinished { line: 1, pixels_left: 1, cause: :waiting(2, false) },
       Unfinished { line: 2, pixels_left: 2, cause: :circle(at(2)) },
       Unfinished { line: 3, pixels_left: 2, cause: :circle(at(4)) },
     ]
@@ -35,9 +35,9 @@ test "a repair that both waits and copies a scratch is blamed for the scratch" {
 
 test "a repair with an open source can't be made, and one that borrows from it waits" {
   expect unfinished("repair 0,0 2x1 from 3,0\nrepair 4,0 2x1 from ?\nrepair 9,0 1x1 from 5,0") == [
-    Unfinished { line: 1, pixels_left: 1, cause: :waiting(2) },
+    Unfinished { line: 1, pixels_left: 1, cause: :waiting(2, false) },
     Unfinished { line: 2, pixels_left: 2, cause: :open },
-    Unfinished { line: 3, pixels_left: 1, cause: :waiting(2) },
+    Unfinished { line: 3, pixels_left: 1, cause: :waiting(2, false) },
   ]
 }
 
@@ -57,9 +57,9 @@ test "every pixel is repairable or counted as left, as the model says" {
       expect reports.map(report => report.pixels_left)
         == if left.is_empty() { [] } else { [left.size] }
       for report in reports {
-        expect report.cause != :waiting(repair.line)
+        expect not (report.cause is :waiting(line, _) and line == repair.line)
         expect left.any(point => is_cause(job, point, report.cause))
-        if report.cause is :waiting(_) {
+        if report.cause is :waiting(_, _) {
           expect not left.any(point => model.is_at_fault(job, point))
         }
       }
@@ -74,6 +74,8 @@ fn is_cause(job: jobs.Job, point: Point, cause: Cause) -> Bool {
     :open => false
     :scratch(pixel) => pixel == source and model.last_repair(job, source) is none
     :circle(pixel) => pixel == point and model.comes_back(job, point)
-    :waiting(line) => model.last_repair(job, source)?.line == line
+    :waiting(line, is_skipped) => {
+      model.last_repair(job, source)?.line == line and model.is_skipped(job, source) == is_skipped
+    }
   }
 }

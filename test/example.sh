@@ -37,7 +37,7 @@ code=0
   > out 2>&1 || code=$?
 test "$code" = 1
 diff - out <<'END'
-line 1 is waiting: it borrows from what line 2 can't repair (2 pixels left)
+line 1 is waiting: it borrows from line 2, which is skipped (2 pixels left)
 line 1: 1,0 1x2 from 4,0
 END
 
