@@ -143,6 +143,8 @@ recipe that passes the audit:
 
 - A pixel changes only if the last repair over it in your whole list is one that you chose.
 - No patch copies damage that any line marks, chosen or not, and only chosen lines are reported.
+- The line that a repair is waiting for is called skipped if you didn't choose it. It's said to be
+  unable to repair only if you did. That it's the right line to name is only tested.
 
 Choosing every repair gives the same patches and the same unfinished repairs as leaving `--lines`
 out.

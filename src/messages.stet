@@ -18,6 +18,19 @@ pub fn describe_unfinished(repair: Unfinished) -> Text {
   claim result.starts_with("line {repair.line} ")
   claim result.ends_with(" ({repair.pixels_left.with_noun("pixel")} left)")
 
+  // A line that it waits for is either called skipped or blamed, as the cause says.
+  claim if repair.cause is :waiting(line, is_skipped) {
+    if is_skipped {
+      result.starts_with(
+        "line {repair.line} is waiting: it borrows from line {line}, which is skipped ("
+      )
+    } else {
+      result.starts_with(
+        "line {repair.line} is waiting: it borrows from what line {line} can't repair ("
+      )
+    }
+  }
+
   reason = match repair.cause {
     :open => "needs a source"
     :scratch(point) => "needs a different source: it would copy the scratch at {point}"

@@ -21,6 +21,7 @@ pub spec fn Plan.is_right_for(self, job: Job) -> Bool {
 pub fn plan(job: Job, photo: [u8]) -> Plan {
   claim result.is_right_for(job)
   claim result.unfinished == tracing.unfinished_in(job)
+  claim every report in result.unfinished { report.cause.fits_choice(job) }
   claim result.steps == ordering.order(Choices(job), tracing.trace(Choices(job)).repairable)
   claim rehearsal.passes(recipe: result.recipe, photo: photo) returned true
   claim rehearsal.was_replayed(result.recipe, job)

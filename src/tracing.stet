@@ -13,6 +13,13 @@ pub type Cause =
   // It borrows from that line's repair, which is skipped, or else can't repair that part.
   | waiting(line: Size, is_skipped: Bool)
 
+// Whether any line that a cause names has a repair, which is skipped just if the cause says so.
+pub spec fn Cause.fits_choice(self, job: Job) -> Bool {
+  if self is :waiting(line, is_skipped) {
+    any repair in job.repairs { repair.line == line and repair.is_skipped == is_skipped }
+  }
+}
+
 // A repair that can't be made in full.
 pub data Unfinished { line: Size, pixels_left: Size, cause: Cause }
 
@@ -31,8 +38,13 @@ type Tracer {
   chain: List<Point> = [],
   repairable: List<Point> = [],
 }
+  claim every setback in @setbacks {
+    if setback.cause is some(cause) { cause.fits_choice(@choices.job) }
+  }
 
 pub fn trace(choices: Choices) -> Trace {
+  claim every report in result.unfinished { report.cause.fits_choice(choices.job) }
+
   job = choices.job
   var states = Grid.filled(job.width, job.height, State.clean)
   for scratch in job.scratches { states.fill(scratch, :scratched) }
@@ -90,6 +102,8 @@ fn Tracer.follow(edit self, start: Point) {
 // A repair keeps its first cause, unless a later one shows that its own source has to change. It's
 // never left waiting for itself, since a source is settled before the pixel that waits for it.
 fn Tracer.give_up(edit self, point: Point, cause: Cause) {
+  proved require cause.fits_choice(@choices.job)
+
   @states.set(point, :stuck)
   edit setback = @setbacks[@choices.winner(point)]
   setback.pixels_left += 1
