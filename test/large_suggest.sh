@@ -37,3 +37,11 @@ test "$("$PROGRAM" suggest photo list -o new --within 65535)" = 'line 1: from 0,
 white_photo 65535 4 > photo
 echo 'repair 0,0 65535x2 from ?' > list
 test "$("$PROGRAM" suggest photo list -o new)" = 'line 1: from 0,2 (mismatch 255)'
+
+# One large stain has few candidates for its size, so it takes seconds. With --within 0 they all
+# touch it, and those at its corners have the least of it in their rims.
+white_photo 9600 12000 > photo
+echo 'repair 3500,4500 2500x2500 from ?' > list
+test "$(timeout 45 "$PROGRAM" suggest photo list -o new)" = 'line 1: from 3500,1998 (mismatch 0)'
+test "$(timeout 45 "$PROGRAM" suggest photo list -o new --within 0)" = \
+  'line 1: from 1000,2000 (mismatch 0)'
