@@ -107,8 +107,8 @@ it as a `scratch` in NEW, and run `suggest` on that, with another name for its o
 
 On a 24-megapixel scan, 4,500 open sources of 30 pixels a side take about 2 seconds on four cores,
 or 4 on one, and 260 MB. Time grows with the rim's size times the number of candidates. Searching
-that whole scan takes about a second of one core for each such repair, and a single repair of 1,000
-pixels a side takes 10 seconds.
+that whole scan takes about a second of one core for each such repair. At the usual N, a single
+repair of 2,000 pixels a side takes about 2 seconds.
 
 ## What's proved
 These proofs begin once the command line and the photo have been read, and reading them is only
@@ -201,6 +201,7 @@ replay accepted them. That the check compares the pictures correctly is only tes
 - The cause that's given for an unfinished repair, also against the model. Which kind of mistake a
   line has, the rest of the messages' wording, and what each line of `--steps` and of `suggest`
   says.
+- How long `suggest` takes, on large repairs of many shapes and on thousands of small ones.
 - That the new list passes its check, so that `suggest` doesn't panic.
 - Reading the command line, reading and writing photos, the C module, and the photo that `replay`
   saves.

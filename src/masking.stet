@@ -1,8 +1,8 @@
 // A photo as the search for a source sees it, with the grays of its marked pixels left out.
-import ./geometry { Length, Rectangle }
+import ./geometry { Length }
 import ./grid { Grid }
 import ./jobs { Job }
-import ./match_rules { gray, is_visible }
+import ./match_rules { gray, is_clean_strip, is_visible }
 import ./pgm { Photo, White }
 import ./rules
 
@@ -103,9 +103,12 @@ pub fn MaskedPhoto.gray_at(self, x: Int, y: Int) -> i16 {
   @grays[y + margin][x + margin]
 }
 
-// Whether an area of the photo has no marked pixel.
-pub fn MaskedPhoto.is_clean(self, area: Rectangle) -> Bool {
-  claim result == match_rules.is_clean(@job, area, area.x, area.y)
+// For `count` pixels from x,y rightward, returns how many in a row are unmarked, starting at each.
+pub fn MaskedPhoto.runs_from(self, x: Int, y: Int, count: Size) -> [u16] {
+  claim result.size == count,
+    every at, run in result {
+      every width: Length { (run >= width) == is_clean_strip(@job, x + at, y, width) }
+    }
 
-  every y in area.y..area.bottom() { @runs[y][area.x] >= area.width }
+  @runs[y][x..x + count]
 }

@@ -11,6 +11,10 @@ pub spec fn is_visible(job: Job, x: Int, y: Int) -> Bool {
   0 <= x < job.width and 0 <= y < job.height and not is_marked(job, x, y)
 }
 
+pub spec fn is_clean_strip(job: Job, left: Int, y: Int, width: Int) -> Bool {
+  every x in left..left + width { is_visible(job, x, y) }
+}
+
 // Whether the rectangle of this area's size at `left`,`top` has only visible pixels.
 pub spec fn is_clean(job: Job, area: Rectangle, left: Int, top: Int) -> Bool {
   every y in top..top + area.height {

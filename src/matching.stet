@@ -3,6 +3,7 @@ import ./geometry { Length, Point, Rectangle, max_side }
 import ./jobs { Repair }
 import ./masking { MaskedPhoto, hidden, margin }
 import ./match_rules { is_best, is_no_better, is_scored, rim_above, score, visible_in_row }
+import ./sweeping { Sweep }
 
 // The most columns or rows that may lie between where a search starts and a candidate.
 pub type Reach = Int where 0 <= it <= max_side
@@ -32,50 +33,89 @@ pub fn best_source(photo: MaskedPhoto, repair: Repair, reach: Reach) -> Match? {
   (left, right) = positions(start.x, area.width, photo.width, reach)
   (top, bottom) = positions(start.y, area.height, photo.height, reach)
   rim = rim_of(photo, area)
-  var best: Match? = none
+  first = Rectangle { ..area, x: left, y: top }
+  var sweep = Sweep(photo, first, count: right - left), best: Match? = none
   for y in top..bottom {
-    // The best so far is a true candidate from an earlier row.
-    invariant if best is some(found) {
-      is_scored(original, job, repair, reach, found) and found.from.y < y
+    invariant is_best_before(photo, repair, reach, best, 0, y)
+    invariant identical(sweep.photo.job, job), sweep.first == first, sweep.tops.size == right - left
+    invariant sweep.next_top() == y
+
+    best = best_in_row(photo, repair, proof_only(reach), rim, left, y, sweep.next_row(), best)
+  }
+
+  best
+}
+
+// Whether `best` is the winner among the candidates that come before x,y in reading order.
+spec fn is_best_before(
+  photo: MaskedPhoto,
+  repair: Repair,
+  reach: Int,
+  best: Match?,
+  x: Int,
+  y: Int,
+) -> Bool {
+  (if best is some(found) {
+    is_scored(photo.original, photo.job, repair, reach, found)
+      and (found.from.y < y or found.from.y == y and found.from.x < x)
+  })
+    and (every row in 0..y {
+      every column in 0..photo.job.width {
+        is_no_better(photo.original, photo.job, repair, reach, best, column, row)
+      }
+    })
+    and every column in 0..x {
+      is_no_better(photo.original, photo.job, repair, reach, best, column, y)
+    }
+}
+
+// Returns the better of `so_far` and the candidates in one row. `is_clean` says which of the row's
+// positions are candidates, from `left` on.
+fn best_in_row(
+  photo: MaskedPhoto,
+  repair: Repair,
+  reach: ProofOnly<Reach>,
+  rim: [Point],
+  left: Size,
+  y: Size,
+  is_clean: [Bool],
+  so_far: Match?,
+) -> Match? {
+  spec original = photo.original
+  spec job = photo.job
+  proved require pairs(rim) == match_rules.rim(job, repair.area)
+  proved require every point in rim { match_rules.is_visible(job, point.x, point.y) }
+  proved require every x: Int {
+    match_rules.is_candidate(job, repair, reach, x, y)
+      == (0 <= x - left < is_clean.size and is_clean[x - left])
+  }
+
+  proved require is_best_before(photo, repair, reach, so_far, 0, y)
+  claim is_best_before(photo, repair, reach, result, 0, y + 1)
+
+  area = repair.area
+  start = repair.from else area.corner()
+  var best = so_far, first: Size = 0
+  while first < is_clean.size {
+    invariant first <= is_clean.size, is_best_before(photo, repair, reach, best, left + first, y)
+
+    // Scoring is the slow part, so it's only done along stretches of candidates.
+    if not is_clean[first] {
+      first += 1
+      continue
     }
 
-    // No candidate in those rows is better.
-    invariant every row in 0..y {
-      every x in 0..job.width { is_no_better(original, job, repair, reach, best, x, row) }
-    }
+    end = stretch_end(is_clean, first)
+    totals = score_row(photo, rim, left + first - area.x, y - area.y, count: end - first)
+    for offset, total in totals {
+      invariant is_best_before(photo, repair, reach, best, left + first + offset, y)
 
-    // Scoring is the slow part, so it skips the ends of the row that have no candidate.
-    var first = left, end = right
-    while first < end and not photo.is_clean(Rectangle { ..area, x: first, y }) { first += 1 }
-
-    while first < end and not photo.is_clean(Rectangle { ..area, x: end - 1, y }) {
-      invariant end <= right, every x in end..right { not match_rules.is_clean(job, area, x, y) }
-
-      end -= 1
-    }
-
-    if first == end { continue }
-
-    for offset, total in score_row(photo, rim, first - area.x, y - area.y, count: end - first) {
-      invariant if best is some(found) {
-        is_scored(original, job, repair, reach, found)
-          and (found.from.y < y or found.from.y == y and found.from.x < first + offset)
-      }
-
-      invariant every row in 0..y {
-        every x in 0..job.width { is_no_better(original, job, repair, reach, best, x, row) }
-      }
-
-      invariant every x in 0..first + offset {
-        is_no_better(original, job, repair, reach, best, x, y)
-      }
-
-      rival = Match { from: Point { x: first + offset, y }, total, rim_size: rim.size }
+      rival = Match { from: Point { x: left + first + offset, y }, total, rim_size: rim.size }
 
       // Either the leader holds against the rival, or the rival holds against all that the leader
       // did.
       prove if best is some(leader) and not beats(rival, leader, start) {
-        match_rules.holds_against(original, job, repair, leader, first + offset, y)
+        match_rules.holds_against(original, job, repair, leader, left + first + offset, y)
       }
 
       prove every row in 0..job.height {
@@ -88,11 +128,29 @@ pub fn best_source(photo: MaskedPhoto, repair: Repair, reach: Reach) -> Match? {
       }
 
       if best is some(leader) and not beats(rival, leader, start) { continue }
-      if photo.is_clean(Rectangle { ..area, x: first + offset, y }) { best = rival }
+      if is_clean[first + offset] { best = rival }
     }
+
+    first = end
   }
 
   best
+}
+
+// Scoring this many positions in vain takes about as long as starting on another stretch.
+const max_gap = 64
+
+// Returns the end of the stretch that begins with the candidate at `first`, and has no long gap.
+fn stretch_end(is_clean: [Bool], first: Size) -> Size {
+  require first < is_clean.size
+  claim first < result <= is_clean.size
+
+  var end = first + 1
+  while is_clean[end..].first_items(max_gap).find_last_where(it => it) is some(last) {
+    end += last + 1
+  }
+
+  end
 }
 
 // Returns the range of positions that a candidate can have along one side of the photo.

@@ -1,3 +1,4 @@
+import random
 import ./jobs
 import ./model
 import ./pgm { Photo }
@@ -56,6 +57,21 @@ test "the search agrees with the model" {
   }
 
   expect found > 500 and not_found > 100
+}
+
+test "it agrees when a row's candidates are in stretches, however far apart" (seed: u64) {
+  var rng = random.new(seed), list = "repair 130,1 2x1 from ?\n", x = rng.below(3)
+  while x < 200 {
+    length = [1, max_gap - 2, max_gap - 1, max_gap][rng.below(4)]
+    list.add("scratch {x},{rng.below(2)} {length}x2\n")
+    x += length + 1 + rng.below(4)
+  }
+
+  job = jobs.parse(list, 199 + max_gap + rng.below(3), 3)
+  photo = model.random_photo(job, seed)
+  best = best_source(MaskedPhoto(photo, job), job.repairs[0], max_side)
+  expect best.map(it => (it.from, Int(it.total), Int(it.rim_size)))
+    == model.best_source(photo, job, job.repairs[0], max_side)
 }
 
 test "the grays of marked pixels make no difference" (seed: u64) {
