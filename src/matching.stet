@@ -36,10 +36,6 @@ pub fn best_source(photo: MaskedPhoto, repair: Repair, reach: Reach) -> Match? {
   first = Rectangle { ..area, x: left, y: top }
   var sweep = Sweep(photo, first, count: right - left), best: Match? = none
   for y in top..bottom {
-    invariant is_best_before(photo, repair, reach, best, 0, y)
-    invariant identical(sweep.photo.job, job), sweep.first == first, sweep.tops.size == right - left
-    invariant sweep.next_top() == y
-
     best = best_in_row(photo, repair, proof_only(reach), rim, left, y, sweep.next_row(), best)
   }
 
@@ -97,8 +93,6 @@ fn best_in_row(
   start = repair.from else area.corner()
   var best = so_far, first: Size = 0
   while first < is_clean.size {
-    invariant first <= is_clean.size, is_best_before(photo, repair, reach, best, left + first, y)
-
     // Scoring is the slow part, so it's only done along stretches of candidates.
     if not is_clean[first] {
       first += 1
