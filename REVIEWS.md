@@ -119,3 +119,7 @@ another is given.
 11. **A small limit on file size makes `write` and `replay` panic,** even for a recipe of 24 bytes.
     Under bash's `ulimit -f 512` they exit with 101, blaming "too many open files", and save
     nothing. `write` works under `ulimit -f 1024`. The message comes from Stet's calls to C.
+
+## 2027-01-09, the owner's decisions
+The slow search is mended, and so are cases 2 and 3. Case 7, and the piped list in case 6, are
+mended for a file of another kind. The other cases stay as built.
