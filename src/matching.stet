@@ -104,6 +104,13 @@ fn best_in_row(
     for offset, total in totals {
       invariant is_best_before(photo, repair, reach, best, left + first + offset, y)
 
+      // Nearly every position loses on its total alone, which is quick to see.
+      if best is some(leader) and total > leader.total {
+        prove match_rules.holds_against(original, job, repair, leader, left + first + offset, y)
+
+        continue
+      }
+
       rival = Match { from: Point { x: left + first + offset, y }, total, rim_size: rim.size }
 
       // Either the leader holds against the rival, or the rival holds against all that the leader
