@@ -38,6 +38,8 @@ tmp/main.foreign that has to stay beside it.
 - The exit code is 0 if every repair is complete, 1 if the recipe or the new list was saved with
   some unfinished, and 2 if a file or an argument couldn't be used. A panic exits with 101, and
   running out of memory with 102.
+- A mistake in the list is reported with its line, and nothing is saved.
+- If `-o` or `--within` is given twice, the last one counts.
 
 Photos are 8-bit PGM files, binary or plain, of up to 65,535 pixels a side. legacy/recipe.h has the
 recipe format. Allow 10 to 30 bytes of memory for each pixel, and about 110 more for each patch. A
