@@ -1,4 +1,5 @@
 import ./model
+import ./samples
 
 test "recipes and photos are known by their very first bytes" {
   expect kind_of("PPR1") == some(:recipe)
@@ -14,7 +15,7 @@ test "a list is known by its first word outside comments, if it has one" {
 
 test "the model agrees, and no beginning that shows a kind shows the wrong one" {
   for seed in 0..3000 {
-    file = model.random_file(u64(seed))
+    file = samples.random_file(u64(seed))
     expect (kind_of(file) == some(:list)) == model.looks_like_a_list(file)
     for cut in 0..20 {
       start = file[..max(file.size - cut, 0)]

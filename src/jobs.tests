@@ -1,4 +1,4 @@
-import ./model
+import ./samples
 
 test "a list has repairs, scratches, comments and blank lines" {
   list = "\u{feff}# The collar\r\n\r\nrepair 1,2 3x4 from 7,0 # lace\r\n\tscratch  0,5 10x1"
@@ -29,8 +29,8 @@ test "every scratch is kept, wherever it comes among the repairs" {
 }
 
 test "a job reads back from its list" (seed: u64) {
-  job = model.random_job(seed)
-  expect parse(model.list_for(job), job.width, job.height) == job
+  job = samples.random_job(seed)
+  expect parse(samples.list_for(job), job.width, job.height) == job
 }
 
 test "an empty list asks for nothing" { expect parse("", 1, 1).repairs == [] }

@@ -6,8 +6,9 @@ import server/scenarios {
   write_file,
 }
 import ./geometry { Point }
-import ./helpers { patch }
+import ./helpers { flat, patch }
 import ./model
+import ./samples
 
 // The 0s are scratches.
 const scratched = "P2\n6 1\n9\n0 0 0 0 5 6\n"
@@ -111,7 +112,7 @@ fn check_against_model(job: Job, options: Str = "") {
   points = model.points(job)
   with_photo(() => {
     write_file("photo", binary_photo(job, points))
-    write_file("list", model.list_for(job))
+    write_file("list", samples.list_for(job))
     written = run_command("write photo list -o recipe {options}")
     unfinished = job.repairs.filter(repair => not model.pixels_left(job, repair).is_empty())
     expect written.exit_code == if unfinished.is_empty() { 0 } else { 1 }
@@ -130,11 +131,11 @@ fn check_against_model(job: Job, options: Str = "") {
 
 test "from the list's text to the repaired photo, the commands agree with the model" (seed: u64)
     with scenarios {
-  check_against_model(model.random_job(seed))
+  check_against_model(samples.random_job(seed))
 }
 
 test "they agree with it for a few lines on their own" (seed: u64) with scenarios {
-  job = model.skip_some(model.random_job(seed), seed)
+  job = samples.skip_some(samples.random_job(seed), seed)
   lines = job.repairs.filter(repair => not repair.is_skipped).map(repair => "{repair.line}")
   if not lines.is_empty() { check_against_model(job, "--lines {lines.join(",")}") }
 }
@@ -353,11 +354,11 @@ test "only write takes --lines" with scenarios {
 }
 
 test "choosing every repair is the same as leaving --lines out" (seed: u64) with scenarios {
-  job = model.random_job(seed)
+  job = samples.random_job(seed)
   if job.repairs.is_empty() { return }
   with_photo(() => {
     write_file("photo", binary_photo(job, model.points(job)))
-    write_file("list", model.list_for(job))
+    write_file("list", samples.list_for(job))
     lines = job.repairs.reversed().map(repair => "{repair.line}").join(",")
     expect run_command("write photo list -o chosen --steps --lines {lines}")
       == run_command("write photo list -o whole --steps")
@@ -414,8 +415,6 @@ test "suggest searches around the present source" with scenarios {
 }
 
 const buried = "scratch 1,1 5x5\nrepair 3,3 1x1 from ?\n"
-
-fn flat(width: Int, height: Int) -> Text { "P2 {width} {height} 9{" 5".repeat(width * height)}" }
 
 test "suggest says when there's no rim to match" with scenarios {
   with_photo(() => {
@@ -528,7 +527,7 @@ test "a slip in -o doesn't replace a photo, a list or a recipe with something el
 test "whatever the output holds, it's replaced just if it's empty or of the kind that's saved" (
   seed: u64,
 ) with scenarios {
-  file = model.random_file(seed)
+  file = samples.random_file(seed)
   with_workbench(() => {
     write_file("list", "repair 0,0 1x1 from 5,0")
     write_file("recipe", Legacy.save(12, 1, []))
@@ -610,10 +609,10 @@ test "giving --lines several times is the same as giving it once, with commas be
   var rng = random.new(seed), given = List<Text>()
   for _ in 0..2 + rng.below(3) { given.push(random_lines(edit rng)) }
 
-  job = model.random_job(seed)
+  job = samples.random_job(seed)
   with_photo(() => {
     write_file("photo", binary_photo(job, model.points(job)))
-    write_file("list", model.list_for(job))
+    write_file("list", samples.list_for(job))
     expect run_command("write photo list -o several --steps --lines={given.join(" --lines=")}")
       == run_command("write photo list -o once --steps --lines={given.join(",")}")
     expect read_file_bytes("several") == read_file_bytes("once")
@@ -657,11 +656,11 @@ test "whatever is chosen, what a message says of another line is true" with scen
   var said_skipped = 0, said_unable = 0
   with_photo(() => {
     for seed in 0..60 {
-      job = model.skip_some(model.roomy_job(u64(seed)), u64(seed))
+      job = samples.skip_some(samples.roomy_job(u64(seed)), u64(seed))
       chosen = job.repairs.filter(repair => not repair.is_skipped)
       if chosen.is_empty() { continue }
       write_file("photo", binary_photo(job, model.points(job)))
-      write_file("list", model.list_for(job))
+      write_file("list", samples.list_for(job))
       lines = chosen.map(repair => "{repair.line}").join(",")
       for message in run_command("write photo list -o recipe --lines {lines}").stderr.lines() {
         for other in job.repairs {

@@ -1,7 +1,9 @@
 import random
+import ./helpers { flat }
 import ./jobs
 import ./model
 import ./pgm { Photo }
+import ./samples
 
 // Seeks a source for the list's first repair.
 fn search(file: Str, list: Str, reach: Reach = 32) -> Match? {
@@ -9,8 +11,6 @@ fn search(file: Str, list: Str, reach: Reach = 32) -> Match? {
   job = jobs.parse(list, photo.width, photo.height)
   best_source(MaskedPhoto(photo, job), job.repairs[0], reach)
 }
-
-fn flat(width: Int, height: Int) -> Text { "P2 {width} {height} 9{" 5".repeat(width * height)}" }
 
 test "the source is the one whose surroundings match, whatever it holds itself" {
   expect search("P2 11 1 9  1 2 0 3 4  7  1 2 9 3 5", "repair 2,0 1x1 from ?")
@@ -45,8 +45,8 @@ test "the mismatch is the mean score, with halves rounded up" {
 test "the search agrees with the model" {
   var found = 0, not_found = 0
   for seed in 0..400 {
-    job = if seed % 2 == 0 { model.random_job(u64(seed)) } else { model.sparse_job(u64(seed)) }
-    photo = model.random_photo(job, u64(seed))
+    job = if seed % 2 == 0 { samples.random_job(u64(seed)) } else { samples.sparse_job(u64(seed)) }
+    photo = samples.random_photo(job, u64(seed))
     reach = [0, 1, 2, 4, max_side][seed % 5]
     for repair in job.repairs {
       best = best_source(MaskedPhoto(photo, job), repair, reach)
@@ -68,15 +68,15 @@ test "it agrees when a row's candidates are in stretches, however far apart" (se
   }
 
   job = jobs.parse(list, 199 + max_gap + rng.below(3), 3)
-  photo = model.random_photo(job, seed)
+  photo = samples.random_photo(job, seed)
   best = best_source(MaskedPhoto(photo, job), job.repairs[0], max_side)
   expect best.map(it => (it.from, Int(it.total), Int(it.rim_size)))
     == model.best_source(photo, job, job.repairs[0], max_side)
 }
 
 test "the grays of marked pixels make no difference" (seed: u64) {
-  job = model.sparse_job(seed)
-  photo = model.random_photo(job, seed)
+  job = samples.sparse_job(seed)
+  photo = samples.random_photo(job, seed)
   pixels = model.points(job).map(point => {
     gray = photo.pixels[point.y * job.width + point.x]
     if model.is_marked(job, point) { u8(photo.white - gray) } else { gray }

@@ -2,6 +2,7 @@ import random
 import ./helpers { patch }
 import ./jobs { Job }
 import ./model
+import ./samples
 import ./tracing
 
 fn steps_for(job: Job) -> List<Step> {
@@ -64,7 +65,7 @@ test "an earlier repair doesn't show through a later one that can't be made" {
 
 test "the steps copy only clean pixels, and bring each one from where the model says" {
   for seed in 0..3000 {
-    job = model.random_job(u64(seed))
+    job = samples.random_job(u64(seed))
     points = model.points(job)
 
     // This has the clean pixels, each with the place that its gray first came from.
@@ -92,8 +93,8 @@ test "the steps copy only clean pixels, and bring each one from where the model 
 }
 
 fn varied_jobs() -> List<Job> {
-  List.filled_by(1500, seed => model.random_job(u64(seed)))
-    + List.filled_by(700, seed => model.roomy_job(u64(seed)))
+  List.filled_by(1500, seed => samples.random_job(u64(seed)))
+    + List.filled_by(700, seed => samples.roomy_job(u64(seed)))
 }
 
 fn is_rectangle(points: [Point]) -> Bool {

@@ -1,5 +1,6 @@
 import ./legacy { Legacy }
 import ./model
+import ./samples
 
 // No two pixels have the same gray, so each shows where it came from.
 fn check_against_model(job: Job) {
@@ -12,9 +13,11 @@ fn check_against_model(job: Job) {
 }
 
 test "the old replay turns a recipe into the model's photo" (seed: u64) {
-  check_against_model(model.random_job(seed))
+  check_against_model(samples.random_job(seed))
 }
 
 test "it does so when some repairs are skipped" (seed: u64) {
-  check_against_model(model.skip_some(each(model.random_job(seed), model.roomy_job(seed)), seed))
+  check_against_model(
+    samples.skip_some(each(samples.random_job(seed), samples.roomy_job(seed)), seed)
+  )
 }

@@ -1,11 +1,12 @@
 import ./model
 import ./planning
+import ./samples
 
 test "just the repairs that need a source get the model's, and are then complete" {
   var given = 0, refused = 0, kept_waiting = 0
   for seed in 0..400 {
-    job = if seed % 4 == 0 { model.sparse_job(u64(seed)) } else { model.random_job(u64(seed)) }
-    photo = model.random_photo(job, u64(seed))
+    job = if seed % 4 == 0 { samples.sparse_job(u64(seed)) } else { samples.random_job(u64(seed)) }
+    photo = samples.random_photo(job, u64(seed))
     reach = [0, 1, 32][seed % 3]
     var expected = copy job.repairs, lines = List<Size>()
     for edit repair in expected {
@@ -22,8 +23,8 @@ test "just the repairs that need a source get the model's, and are then complete
     }
 
     revised = Job { ..job, repairs: expected }
-    revision = revise(model.list_for(job), job, photo, reach)
-    expect revision.list == model.list_for(revised)
+    revision = revise(samples.list_for(job), job, photo, reach)
+    expect revision.list == samples.list_for(revised)
     expect revision.suggestions.map(it => it.line) == lines
     expect revision.unfinished == planning.plan(revised, photo.pixels).unfinished
     expect not revision.unfinished.any(it => lines.has(it.line))

@@ -1,5 +1,6 @@
 import ./jobs
 import ./model
+import ./samples
 
 fn unfinished(list: Str) -> List<Unfinished> { trace(Choices(jobs.parse(list, 10, 1))).unfinished }
 
@@ -44,8 +45,8 @@ test "a repair with an open source can't be made, and one that borrows from it w
 test "every pixel is repairable or counted as left, as the model says" {
   skips = each(false, true)
   for seed in 0..2000 {
-    listed = model.random_job(u64(seed))
-    job = if skips { model.skip_some(listed, u64(seed)) } else { listed }
+    listed = samples.random_job(u64(seed))
+    job = if skips { samples.skip_some(listed, u64(seed)) } else { listed }
     traced = trace(Choices(job))
     requested = model.points(job).filter(point => model.last_repair(job, point) is not none)
     expect traced.repairable.sorted_by(point => (point.y, point.x))
