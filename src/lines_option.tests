@@ -3,7 +3,7 @@ import random
 import server/scenarios { CommandResult, read_file, read_file_bytes, run_command, write_file }
 import ./model
 import ./samples
-import ./scenes { binary_photo, ramp, refused, with_photo, with_workbench }
+import ./scenes { brighter_ramp, handmade, ramp, refused, with_inputs, with_job }
 
 const sky = """
   # sky
@@ -16,9 +16,7 @@ const sky = """
   scratch 2,0 1x1
   """
 
-fn write_lines(list: Str, lines: Str) -> CommandResult {
-  write_file("photo", ramp)
-  write_file("list", list)
+fn write_lines(lines: Str) -> CommandResult {
   run_command("write photo list -o recipe --steps --lines {lines}")
 }
 
@@ -28,20 +26,20 @@ fn expect_replay(grays: Str) {
 }
 
 test "--lines makes only the chosen repairs, in the usual order" with scenarios {
-  with_photo(() => {
-    expect write_lines(sky, "6") == CommandResult { stdout: "line 6: 9,0 1x1 from 11,0\n" }
-    expect write_lines(sky, "3,1-2,3")
+  with_inputs(ramp, sky, () => {
+    expect write_lines("6") == CommandResult { stdout: "line 6: 9,0 1x1 from 11,0\n" }
+    expect write_lines("3,1-2,3")
       == CommandResult { stdout: "line 3: 4,0 2x1 from 6,0\nline 2: 0,0 2x1 from 3,0\n" }
     expect_replay("13 16 12 13 16 17 16 17 18 19 20 21")
   })
 }
 
 test "--lines reports only the chosen repairs, and heeds a scratch on any line" with scenarios {
-  with_photo(() => {
+  with_inputs(ramp, sky, () => {
     stdout = "line 6: 9,0 1x1 from 11,0\n"
-    expect write_lines(sky, "4-6")
+    expect write_lines("4-6")
       == CommandResult { exit_code: 1, stdout, stderr: "line 4 needs a source (1 pixel left)\n" }
-    expect write_lines(sky, each("6-999999999", "6-7")) == CommandResult {
+    expect write_lines(each("6-999999999", "6-7")) == CommandResult {
       exit_code: 1,
       stdout,
       stderr: "line 7 needs a different source: it would copy the scratch at 2,0 (1 pixel left)\n",
@@ -50,14 +48,15 @@ test "--lines reports only the chosen repairs, and heeds a scratch on any line" 
 }
 
 test "the later choice wins, whichever one is skipped" with scenarios {
-  with_photo(() => {
-    list = "repair 0,0 3x1 from 9,0\nrepair 2,0 2x1 from 7,0\nrepair 5,0 1x1 from 2,0"
-    expect write_lines(list, "1") == CommandResult { stdout: "line 1: 0,0 2x1 from 9,0\n" }
+  list = "repair 0,0 3x1 from 9,0\nrepair 2,0 2x1 from 7,0\nrepair 5,0 1x1 from 2,0"
+  with_inputs(ramp, list, () => {
+    expect write_lines("1") == CommandResult { stdout: "line 1: 0,0 2x1 from 9,0\n" }
     expect_replay("19 20 12 13 14 15 16 17 18 19 20 21")
-    expect write_lines(list, "2-3").exit_code == 0
+    expect write_lines("2-3").exit_code == 0
     expect_replay("10 11 17 18 14 17 16 17 18 19 20 21")
 
-    expect write_lines("repair 0,0 1x1 from 9,0\nrepair 0,0 1x1 from 7,0", "1") == CommandResult {}
+    write_file("list", "repair 0,0 1x1 from 9,0\nrepair 0,0 1x1 from 7,0")
+    expect write_lines("1") == CommandResult {}
     expect_replay("10 11 12 13 14 15 16 17 18 19 20 21")
   })
 }
@@ -65,9 +64,7 @@ test "the later choice wins, whichever one is skipped" with scenarios {
 test "choosing every repair is the same as leaving --lines out" (seed: u64) with scenarios {
   job = samples.random_job(seed)
   if job.repairs.is_empty() { return }
-  with_photo(() => {
-    write_file("photo", binary_photo(job, model.points(job)))
-    write_file("list", samples.list_for(job))
+  with_job(job, () => {
     lines = job.repairs.reversed().map(repair => "{repair.line}").join(",")
     expect run_command("write photo list -o chosen --steps --lines {lines}")
       == run_command("write photo list -o whole --steps")
@@ -76,9 +73,9 @@ test "choosing every repair is the same as leaving --lines out" (seed: u64) with
 }
 
 test "a chosen repair waits for a skipped one, and doesn't copy its damage" with scenarios {
-  with_photo(() => {
-    list = each(sky, "\nrepair 0,0 2x1 from 3,0\nrepair 4,0 1x1 from 1,0 # a circle")
-    expect write_lines(list, "2") == CommandResult {
+  list = each(sky, "\nrepair 0,0 2x1 from 3,0\nrepair 4,0 1x1 from 1,0 # a circle")
+  with_inputs(ramp, list, () => {
+    expect write_lines("2") == CommandResult {
       exit_code: 1,
       stdout: "line 2: 0,0 1x1 from 3,0\n",
       stderr: "line 2 is waiting: it borrows from line 3, which is skipped (1 pixel left)\n",
@@ -90,7 +87,8 @@ test "a chosen repair waits for a skipped one, and doesn't copy its damage" with
 
 test "a skipped line isn't blamed, whatever its own source, and a chosen one still is"
     with scenarios {
-  with_workbench(() => {
+  with_inputs(ramp, handmade, () => {
+    write_file("original", brighter_ramp)
     expect run_command("write original list -o recipe --steps --lines 1") == CommandResult {
       exit_code: 1,
       stdout: "line 1: 0,0 1x1 from 3,0\n",
@@ -112,25 +110,23 @@ test "a skipped line isn't blamed, whatever its own source, and a chosen one sti
 
 test "a repair that waits for a skipped line and a chosen one names the first that it meets"
     with scenarios {
-  with_photo(() => {
-    list = "repair 0,0 2x1 from 4,0\nrepair 4,0 1x1 from ?\nrepair 5,0 1x1 from ?"
-    expect write_lines(list, "1,3").stderr.lines()[0]
+  list = "repair 0,0 2x1 from 4,0\nrepair 4,0 1x1 from ?\nrepair 5,0 1x1 from ?"
+  with_inputs(ramp, list, () => {
+    expect write_lines("1,3").stderr.lines()[0]
       == "line 1 is waiting: it borrows from line 2, which is skipped (2 pixels left)"
-    expect write_lines(list, "1,2").stderr.lines()[0]
+    expect write_lines("1,2").stderr.lines()[0]
       == "line 1 is waiting: it borrows from what line 2 can't repair (2 pixels left)"
   })
 }
 
 test "whatever is chosen, what a message says of another line is true" with scenarios {
   var said_skipped = 0, said_unable = 0
-  with_photo(() => {
-    for seed in 0..60 {
-      job = samples.skip_some(samples.roomy_job(u64(seed)), u64(seed))
-      chosen = job.repairs.filter(repair => not repair.is_skipped)
-      if chosen.is_empty() { continue }
-      write_file("photo", binary_photo(job, model.points(job)))
-      write_file("list", samples.list_for(job))
-      lines = chosen.map(repair => "{repair.line}").join(",")
+  for seed in 0..60 {
+    job = samples.skip_some(samples.roomy_job(u64(seed)), u64(seed))
+    chosen = job.repairs.filter(repair => not repair.is_skipped)
+    if chosen.is_empty() { continue }
+    lines = chosen.map(repair => "{repair.line}").join(",")
+    with_job(job, () => {
       for message in run_command("write photo list -o recipe --lines {lines}").stderr.lines() {
         for other in job.repairs {
           if message.contains("line {other.line}, which is skipped") {
@@ -144,8 +140,8 @@ test "whatever is chosen, what a message says of another line is true" with scen
           }
         }
       }
-    }
-  })
+    })
+  }
 
   // The jobs have to reach the cases that this test is about.
   expect said_skipped > 30 and said_unable > 10
@@ -153,23 +149,23 @@ test "whatever is chosen, what a message says of another line is true" with scen
 
 test "--lines saves nothing if it's malformed, it chooses nothing or any line has a mistake"
     with scenarios {
-  with_photo(() => {
+  with_inputs(ramp, sky, () => {
     for lines in ["6,3-2", "0", "1000000000", "6,", "-6", "six", ""] {
-      result = write_lines(sky, lines)
+      result = write_lines(lines)
       expect result.exit_code == 2 and result.stdout == "" and result.stderr.contains("--lines")
     }
 
-    expect write_lines(each(sky, ""), "1,5,8-20")
-      == refused("list: there's no repair on the chosen lines")
-    expect write_lines("repair 0,0 1x1 from 1,0\nrepair 11,0 2x1 from 5,0\n", each("1", "3"))
-      == refused("list: line 2: the area isn't inside the photo")
+    write_file("list", each(sky, ""))
+    expect write_lines("1,5,8-20") == refused("list: there's no repair on the chosen lines")
+    write_file("list", "repair 0,0 1x1 from 1,0\nrepair 11,0 2x1 from 5,0\n")
+    expect write_lines(each("1", "3")) == refused("list: line 2: the area isn't inside the photo")
     expect read_file("recipe") is none
   })
 }
 
 test "only write takes --lines" with scenarios {
-  with_photo(() => {
-    expect write_lines(sky, "6").exit_code == 0
+  with_inputs(ramp, sky, () => {
+    expect write_lines("6").exit_code == 0
     expect run_command("write --help").stdout.contains("--lines LINES")
     result = run_command("{each("suggest photo list", "replay photo recipe")} -o out --lines 6")
     expect result.exit_code == 2 and result.stderr.contains("unknown option --lines")
@@ -178,20 +174,20 @@ test "only write takes --lines" with scenarios {
 }
 
 test "a second --lines adds to the first, and doesn't excuse a mistake in it" with scenarios {
-  with_photo(() => {
-    result = write_lines(sky, "bad --lines 3")
+  with_inputs(ramp, sky, () => {
+    result = write_lines("bad --lines 3")
     expect result.exit_code == 2 and result.stdout == "" and result.stderr.contains("--lines")
     expect read_file("recipe") is none
 
-    expect write_lines(sky, "4 --lines 3") == CommandResult {
+    expect write_lines("4 --lines 3") == CommandResult {
       exit_code: 1,
       stdout: "line 3: 4,0 2x1 from 6,0\n",
       stderr: "line 4 needs a source (1 pixel left)\n",
     }
 
-    expect write_lines(sky, "2 --lines 3 --lines 9")
+    expect write_lines("2 --lines 3 --lines 9")
       == CommandResult { stdout: "line 3: 4,0 2x1 from 6,0\nline 2: 0,0 2x1 from 3,0\n" }
-    expect write_lines(sky, "1 --lines 9") == refused("list: there's no repair on the chosen lines")
+    expect write_lines("1 --lines 9") == refused("list: there's no repair on the chosen lines")
   })
 }
 
@@ -216,9 +212,7 @@ test "giving --lines several times is the same as giving it once, with commas be
   for _ in 0..2 + rng.below(3) { given.push(random_lines(edit rng)) }
 
   job = samples.random_job(seed)
-  with_photo(() => {
-    write_file("photo", binary_photo(job, model.points(job)))
-    write_file("list", samples.list_for(job))
+  with_job(job, () => {
     expect run_command("write photo list -o several --steps --lines={given.join(" --lines=")}")
       == run_command("write photo list -o once --steps --lines={given.join(",")}")
     expect read_file_bytes("several") == read_file_bytes("once")

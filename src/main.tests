@@ -4,11 +4,11 @@ import server/scenarios { CommandResult, read_file, read_file_bytes, run_command
 import ./helpers { patch }
 import ./model
 import ./samples
-import ./scenes { binary_photo, refused, scratched, with_photo }
+import ./scenes { numbered_photo, refused, scratched, with_inputs, with_job }
 
 test "a recipe from the old writer replays in its own order, and can spread a scratch"
     with scenarios {
-  with_photo(() => {
+  with_inputs(scratched, "", () => {
     patches = [patch(0, 0, 2, 1, from: (2, 0)), patch(2, 0, 2, 1, from: (4, 0))]
     write_file("recipe", Legacy.save(6, 1, patches))
     expect run_command("replay photo recipe -o fixed") == CommandResult {}
@@ -17,7 +17,7 @@ test "a recipe from the old writer replays in its own order, and can spread a sc
 }
 
 test "replay refuses files that it can't use, and saves nothing" with scenarios {
-  with_photo(() => {
+  with_inputs(scratched, "", () => {
     write_file("recipe", Legacy.save(3, 2, []))
     expect run_command("replay photo recipe -o fixed")
       == refused("recipe: it was made for a photo of another size")
@@ -29,8 +29,7 @@ test "replay refuses files that it can't use, and saves nothing" with scenarios 
 }
 
 test "write puts the same repairs in an order that spreads nothing" with scenarios {
-  with_photo(() => {
-    write_file("list", "repair 0,0 2x1 from 2,0\nrepair 2,0 2x1 from 4,0\n")
+  with_inputs(scratched, "repair 0,0 2x1 from 2,0\nrepair 2,0 2x1 from 4,0\n", () => {
     expect run_command("write photo list -o recipe") == CommandResult {}
     expect run_command("write photo list -o recipe --steps")
       == CommandResult { stdout: "line 2: 2,0 2x1 from 4,0\nline 1: 0,0 2x1 from 2,0\n" }
@@ -40,8 +39,8 @@ test "write puts the same repairs in an order that spreads nothing" with scenari
 }
 
 test "write names the unfinished repairs, and saves what can be done" with scenarios {
-  with_photo(() => {
-    write_file("list", "repair 0,0 1x1 from 1,0\nrepair 1,0 2x1 from 3,0\nscratch 3,0 1x1\n")
+  list = "repair 0,0 1x1 from 1,0\nrepair 1,0 2x1 from 3,0\nscratch 3,0 1x1\n"
+  with_inputs(scratched, list, () => {
     expect run_command("write photo list -o recipe") == CommandResult {
       exit_code: 1,
       stderr: "line 1 is waiting: it borrows from what line 2 can't repair (1 pixel left)\n"
@@ -54,18 +53,14 @@ test "write names the unfinished repairs, and saves what can be done" with scena
 }
 
 test "write treats an open source as a repair that can't be made" with scenarios {
-  with_photo(() => {
-    write_file("photo", "P2\n8 1\n9\n1 2 3 4 5 6 7 8\n")
-    write_file(
-      "list",
-      """
-        repair 0,0 2x1 from 6,0
-        repair 1,0 2x1 from ?
-        repair 4,0 1x1 from 2,0
-        repair 5,0 1x1 from ?
-        repair 5,0 1x1 from 7,0
-        """,
-    )
+  list = """
+    repair 0,0 2x1 from 6,0
+    repair 1,0 2x1 from ?
+    repair 4,0 1x1 from 2,0
+    repair 5,0 1x1 from ?
+    repair 5,0 1x1 from 7,0
+    """
+  with_inputs("P2\n8 1\n9\n1 2 3 4 5 6 7 8\n", list, () => {
     expect run_command("write photo list -o recipe --steps") == CommandResult {
       exit_code: 1,
       stdout: "line 1: 0,0 1x1 from 6,0\nline 5: 5,0 1x1 from 7,0\n",
@@ -76,8 +71,7 @@ test "write treats an open source as a repair that can't be made" with scenarios
 }
 
 test "a recipe in which nothing could be repaired changes nothing" with scenarios {
-  with_photo(() => {
-    write_file("list", "repair 1,0 3x1 from 1,0")
+  with_inputs(scratched, "repair 1,0 3x1 from 1,0", () => {
     expect run_command("write photo list -o recipe --steps") == CommandResult {
       exit_code: 1,
       stderr: "line 1 needs a different source: the sources of 1,0 go round in a circle (3 pixels left)\n",
@@ -89,10 +83,7 @@ test "a recipe in which nothing could be repaired changes nothing" with scenario
 }
 
 fn check_against_model(job: Job, options: Str = "") {
-  points = model.points(job)
-  with_photo(() => {
-    write_file("photo", binary_photo(job, points))
-    write_file("list", samples.list_for(job))
+  with_job(job, () => {
     written = run_command("write photo list -o recipe {options}")
     unfinished = job.repairs.filter(repair => not model.pixels_left(job, repair).is_empty())
     expect written.exit_code == if unfinished.is_empty() { 0 } else { 1 }
@@ -104,8 +95,8 @@ fn check_against_model(job: Job, options: Str = "") {
     }
 
     expect run_command("replay photo recipe -o fixed") == CommandResult {}
-    expect read_file_bytes("fixed")
-      == binary_photo(job, points.map(point => model.clean_origin(job, point) else point))
+    origins = model.points(job).map(point => model.clean_origin(job, point) else point)
+    expect read_file_bytes("fixed") == numbered_photo(job, origins)
   })
 }
 
@@ -121,8 +112,7 @@ test "they agree with it for a few lines on their own" (seed: u64) with scenario
 }
 
 test "a comment can't hide a scratch that an editor shows on the next line" with scenarios {
-  with_photo(() => {
-    write_file("list", "repair 0,0 1x1 from 3,0 # collar\u{2028}scratch 3,0 1x1\n")
+  with_inputs(scratched, "repair 0,0 1x1 from 3,0 # collar\u{2028}scratch 3,0 1x1\n", () => {
     expect run_command("write photo list -o recipe") == refused(
       "list: line 1: a comment runs on past a line break, so end each line with LF or CR LF"
     )
@@ -131,8 +121,7 @@ test "a comment can't hide a scratch that an editor shows on the next line" with
 }
 
 test "a wrong command line exits with 2, and saves nothing" with scenarios {
-  with_photo(() => {
-    write_file("list", "")
+  with_inputs(scratched, "", () => {
     command = each("write photo list", "write photo -o recipe", "mend photo list -o recipe")
     expect run_command(command).exit_code == 2
     expect read_file("recipe") is none

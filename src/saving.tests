@@ -10,7 +10,7 @@ import ./helpers { patch }
 import ./legacy { Legacy }
 import ./model
 import ./samples
-import ./scenes { handmade, refused, scratched, with_photo, with_workbench }
+import ./scenes { brighter_ramp, handmade, ramp, refused, scratched, with_inputs }
 
 const not_a_recipe = "it's not a recipe, so it won't be replaced"
 const not_a_photo = "it's not a photo, so it won't be replaced"
@@ -37,8 +37,7 @@ fn expect_kept(command: Str, out: Str, reason: Str, input: [u8] = []) {
 }
 
 test "write doesn't overwrite its inputs" with scenarios {
-  with_photo(() => {
-    write_file("list", "# to do")
+  with_inputs(scratched, "# to do", () => {
     for out in ["photo", "list"] {
       expect run_command("write photo list -o {out}")
         == refused("{out}: the output would overwrite an input")
@@ -49,8 +48,7 @@ test "write doesn't overwrite its inputs" with scenarios {
 }
 
 test "suggest doesn't overwrite its inputs" with scenarios {
-  with_photo(() => {
-    write_file("list", "repair 0,0 1x1 from ?")
+  with_inputs(scratched, "repair 0,0 1x1 from ?", () => {
     for out in ["photo", "list", "./list"] {
       expect run_command("suggest photo list -o {out}")
         == refused("{out}: the output would overwrite an input")
@@ -61,7 +59,7 @@ test "suggest doesn't overwrite its inputs" with scenarios {
 }
 
 test "replay doesn't overwrite its inputs" with scenarios {
-  with_photo(() => {
+  with_inputs(scratched, "", () => {
     write_file("recipe", Legacy.save(6, 1, [patch(0, 0, 1, 1, from: (5, 0))]))
     for out in ["photo", "./photo", "recipe"] {
       expect run_command("replay photo recipe -o {out}")
@@ -73,8 +71,7 @@ test "replay doesn't overwrite its inputs" with scenarios {
 }
 
 test "no command overwrites an input through a link, whichever name is the link" with scenarios {
-  with_photo(() => {
-    write_file("list", "repair 0,0 1x1 from 5,0")
+  with_inputs(scratched, "repair 0,0 1x1 from 5,0", () => {
     write_file("recipe", Legacy.save(6, 1, [patch(0, 0, 1, 1, from: (5, 0))]))
     (command, linked_command, input) = each(
       ("write photo list", "write link list", "photo"),
@@ -95,8 +92,7 @@ test "no command overwrites an input through a link, whichever name is the link"
 }
 
 test "a link to some other recipe can be the output" with scenarios {
-  with_photo(() => {
-    write_file("list", "")
+  with_inputs(scratched, "", () => {
     write_file("recipe", Legacy.save(3, 2, []))
     make_link(:symbolic, "recipe", at: "link")
     expect run_command("write photo list -o link") == CommandResult {}
@@ -105,7 +101,8 @@ test "a link to some other recipe can be the output" with scenarios {
 }
 
 test "a slip in -o doesn't replace a photo, a list or a recipe with something else" with scenarios {
-  with_workbench(() => {
+  with_inputs(ramp, handmade, () => {
+    write_file("original", brighter_ramp)
     write_file("new", handmade)
     write_file("recipe", Legacy.save(12, 1, []))
     expect_kept("write photo list --steps --lines 1-2", "original", not_a_recipe)
@@ -120,8 +117,7 @@ test "whatever the output holds, it's replaced just if it's empty or of the kind
   seed: u64,
 ) with scenarios {
   file = samples.random_file(seed)
-  with_workbench(() => {
-    write_file("list", "repair 0,0 1x1 from 5,0")
+  with_inputs(ramp, "repair 0,0 1x1 from 5,0", () => {
     write_file("recipe", Legacy.save(12, 1, []))
     (command, is_same_kind, reason) = each(
       ("write photo list", file.starts_with("PPR1"), not_a_recipe),
@@ -142,7 +138,7 @@ test "whatever the output holds, it's replaced just if it's empty or of the kind
 }
 
 test "an output that can't be read is refused, even if it's of the right kind" with scenarios {
-  with_workbench(() => {
+  with_inputs(ramp, handmade, () => {
     write_file("recipe", Legacy.save(3, 2, []))
     main_host().run_function(() => file_details.chmod("recipe", 0o200))
     expect run_command("write photo list -o recipe")
@@ -152,8 +148,7 @@ test "an output that can't be read is refused, even if it's of the right kind" w
 }
 
 test "a list's first word counts wherever it falls in the file" with scenarios {
-  with_workbench(() => {
-    write_file("list", "")
+  with_inputs(ramp, "", () => {
     for blanks in [0, 4088, 4089, 4090, 4095, 4096, 8185, 100_000] {
       write_file("new", "{" ".repeat(blanks)}scratched")
       expect_kept("suggest photo list", "new", not_a_list)
@@ -164,9 +159,8 @@ test "a list's first word counts wherever it falls in the file" with scenarios {
 }
 
 test "a mistake in the list leaves the last recipe as it was" with scenarios {
-  with_photo(() => {
+  with_inputs(scratched, "repair 0,0 1x1 from 5,0\nrepair 1,0 2x1 from 5,0\n", () => {
     write_file("recipe", "the last one")
-    write_file("list", "repair 0,0 1x1 from 5,0\nrepair 1,0 2x1 from 5,0\n")
     expect run_command("write photo list -o recipe")
       == refused("list: line 2: the source isn't inside the photo")
     expect read_file("recipe") == "the last one"
@@ -174,17 +168,15 @@ test "a mistake in the list leaves the last recipe as it was" with scenarios {
 }
 
 test "whatever fails, the recipe is the old one or the new one" with scenarios {
-  with_photo(() => {
+  with_inputs(scratched, "repair 0,0 4x1 from 2,0", () => {
     write_file("recipe", Legacy.save(6, 1, []))
-    write_file("list", "repair 0,0 4x1 from 2,0")
     check_all_or_nothing("write photo list -o recipe")
   })
 }
 
 test "whatever fails, the new list is the last one or a whole one" with scenarios {
-  with_photo(() => {
+  with_inputs(scratched, "repair 0,0 2x1 from ?", () => {
     write_file("new", "# the last one")
-    write_file("list", "repair 0,0 2x1 from ?")
     check_all_or_nothing("suggest photo list -o new")
   })
 }
