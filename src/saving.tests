@@ -2,8 +2,7 @@
 import file_details
 import io
 import server/scenarios {
-  main_host, CommandResult, check_all_or_nothing, read_file, read_file_bytes, run_command,
-  write_file,
+  main_host, CommandResult, check_all_or_nothing, read_file_bytes, run_command, write_file,
 }
 import system
 import ./helpers { patch }
@@ -12,6 +11,7 @@ import ./model
 import ./samples
 import ./scenes { brighter_ramp, handmade, ramp, refused, scratched, with_inputs }
 
+const overwrites_an_input = "the output would overwrite an input"
 const not_a_recipe = "it's not a recipe, so it won't be replaced"
 const not_a_photo = "it's not a photo, so it won't be replaced"
 const not_a_list = "it's not a list, so it won't be replaced"
@@ -29,44 +29,20 @@ fn make_link(kind: Link, target: Path, at: Path) {
 fn read_through_links(path: Path) -> List<u8> { main_host().run_function(() => io.read(path)) }
 
 // Expects a command to refuse the file `out` for this reason, and to leave its bytes alone.
-fn expect_kept(command: Str, out: Str, reason: Str, input: [u8] = []) {
+fn expect_kept(command: Str, out: Str, reason: Str) {
   path = system.any_path(out)
   before = read_through_links(path)
-  expect run_command("{command} -o {out}", input: input) == refused("{out}: {reason}")
+  expect run_command("{command} -o {out}") == refused("{out}: {reason}")
   expect read_through_links(path) == before
 }
 
-test "write doesn't overwrite its inputs" with scenarios {
-  with_inputs(scratched, "# to do", () => {
-    for out in ["photo", "list"] {
-      expect run_command("write photo list -o {out}")
-        == refused("{out}: the output would overwrite an input")
-    }
-
-    expect read_file("photo") == scratched and read_file("list") == "# to do"
-  })
-}
-
-test "suggest doesn't overwrite its inputs" with scenarios {
-  with_inputs(scratched, "repair 0,0 1x1 from ?", () => {
-    for out in ["photo", "list", "./list"] {
-      expect run_command("suggest photo list -o {out}")
-        == refused("{out}: the output would overwrite an input")
-    }
-
-    expect read_file("photo") == scratched and read_file("list") == "repair 0,0 1x1 from ?"
-  })
-}
-
-test "replay doesn't overwrite its inputs" with scenarios {
-  with_inputs(scratched, "", () => {
+test "no command overwrites its inputs" with scenarios {
+  with_inputs(scratched, each("# to do", "repair 0,0 1x1 from ?"), () => {
     write_file("recipe", Legacy.save(6, 1, [patch(0, 0, 1, 1, from: (5, 0))]))
-    for out in ["photo", "./photo", "recipe"] {
-      expect run_command("replay photo recipe -o {out}")
-        == refused("{out}: the output would overwrite an input")
+    (command, input) = each(("write", "list"), ("suggest", "list"), ("replay", "recipe"))
+    for out in ["photo", "./photo", input, "./{input}"] {
+      expect_kept("{command} photo {input}", out, overwrites_an_input)
     }
-
-    expect read_file("photo") == scratched
   })
 }
 
@@ -84,9 +60,8 @@ test "no command overwrites an input through a link, whichever name is the link"
     path = system.any_path(input)
     before = read_through_links(path)
     make_link(each(Link.all), path, at: "link")
-    expect run_command("{command} -o link") == refused("link: the output would overwrite an input")
-    expect run_command("{linked_command} -o {input}")
-      == refused("{input}: the output would overwrite an input")
+    expect_kept(command, "link", overwrites_an_input)
+    expect_kept(linked_command, input, overwrites_an_input)
     expect read_through_links(path) == before and read_through_links("link") == before
   })
 }
@@ -160,10 +135,11 @@ test "a list's first word counts wherever it falls in the file" with scenarios {
 
 test "a mistake in the list leaves the last recipe as it was" with scenarios {
   with_inputs(scratched, "repair 0,0 1x1 from 5,0\nrepair 1,0 2x1 from 5,0\n", () => {
-    write_file("recipe", "the last one")
+    last = Legacy.save(6, 1, [patch(1, 0, 1, 1, from: (4, 0))])
+    write_file("recipe", last)
     expect run_command("write photo list -o recipe")
       == refused("list: line 2: the source isn't inside the photo")
-    expect read_file("recipe") == "the last one"
+    expect read_file_bytes("recipe") == last
   })
 }
 
