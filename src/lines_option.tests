@@ -3,7 +3,7 @@ import random
 import server/scenarios { CommandResult, read_file, read_file_bytes, run_command, write_file }
 import ./model
 import ./samples
-import ./scenes { brighter_ramp, handmade, ramp, refused, with_inputs, with_job }
+import ./scenes { brighter_ramp, expect_replay, handmade, ramp, refused, with_inputs, with_job }
 
 const sky = """
   # sky
@@ -20,17 +20,14 @@ fn write_lines(lines: Str) -> CommandResult {
   run_command("write photo list -o recipe --steps --lines {lines}")
 }
 
-fn expect_replay(grays: Str) {
-  expect run_command("replay photo recipe -o fixed") == CommandResult {}
-  expect read_file("fixed") == "P2\n12 1\n99\n{grays}\n"
-}
+fn expect_grays(grays: Str) { expect_replay("P2\n12 1\n99\n{grays}\n") }
 
 test "--lines makes only the chosen repairs, in the usual order" with scenarios {
   with_inputs(ramp, sky, () => {
     expect write_lines("6") == CommandResult { stdout: "line 6: 9,0 1x1 from 11,0\n" }
     expect write_lines("3,1-2,3")
       == CommandResult { stdout: "line 3: 4,0 2x1 from 6,0\nline 2: 0,0 2x1 from 3,0\n" }
-    expect_replay("13 16 12 13 16 17 16 17 18 19 20 21")
+    expect_grays("13 16 12 13 16 17 16 17 18 19 20 21")
   })
 }
 
@@ -51,13 +48,13 @@ test "the later choice wins, whichever one is skipped" with scenarios {
   list = "repair 0,0 3x1 from 9,0\nrepair 2,0 2x1 from 7,0\nrepair 5,0 1x1 from 2,0"
   with_inputs(ramp, list, () => {
     expect write_lines("1") == CommandResult { stdout: "line 1: 0,0 2x1 from 9,0\n" }
-    expect_replay("19 20 12 13 14 15 16 17 18 19 20 21")
+    expect_grays("19 20 12 13 14 15 16 17 18 19 20 21")
     expect write_lines("2-3").exit_code == 0
-    expect_replay("10 11 17 18 14 17 16 17 18 19 20 21")
+    expect_grays("10 11 17 18 14 17 16 17 18 19 20 21")
 
     write_file("list", "repair 0,0 1x1 from 9,0\nrepair 0,0 1x1 from 7,0")
     expect write_lines("1") == CommandResult {}
-    expect_replay("10 11 12 13 14 15 16 17 18 19 20 21")
+    expect_grays("10 11 12 13 14 15 16 17 18 19 20 21")
   })
 }
 
@@ -81,7 +78,7 @@ test "a chosen repair waits for a skipped one, and doesn't copy its damage" with
       stderr: "line 2 is waiting: it borrows from line 3, which is skipped (1 pixel left)\n",
     }
 
-    expect_replay("13 11 12 13 14 15 16 17 18 19 20 21")
+    expect_grays("13 11 12 13 14 15 16 17 18 19 20 21")
   })
 }
 

@@ -1,5 +1,5 @@
 // Sets up a simulated machine, on which tests run the real main and the real C code.
-import server/scenarios { CommandResult }
+import server/scenarios { CommandResult, read_file_bytes, run_command }
 import ./geometry { Point }
 import ./jobs { Job }
 import ./main
@@ -33,6 +33,12 @@ pub fn with_job(job: Job, scene: fn()) {
 pub fn numbered_photo(job: Job, origins: [Point]) -> List<u8> {
   pixels = origins.map(point => u8(point.y * job.width + point.x))
   concat(["P5\n{job.width} {job.height}\n200\n", pixels])
+}
+
+// Expects the file `recipe` to turn the file `photo` into this one.
+pub fn expect_replay(repaired: [u8]) {
+  expect run_command("replay photo recipe -o fixed") == CommandResult {}
+  expect read_file_bytes("fixed") is some(fixed) and fixed == repaired
 }
 
 pub fn refused(message: Str) -> CommandResult {

@@ -93,6 +93,16 @@ test "if -o or --within is given twice, the last one counts" with scenarios {
   })
 }
 
+test "suggest replaces a list of only comments, with one that write can finish" with scenarios {
+  with_inputs("P2\n11 1\n9\n1 2 0 3 4 7 1 2 9 3 6\n", "repair 2,0 1x1 from ?\n", () => {
+    write_file("new", "\u{feff}# nothing here yet\n\n")
+    expect run_suggest("--within 0 --within 5")
+      == CommandResult { stdout: "line 1: from 8,0 (mismatch 1)\n" }
+    expect run_command("write photo new -o recipe --steps")
+      == CommandResult { stdout: "line 1: 2,0 1x1 from 8,0\n" }
+  })
+}
+
 test "suggest saves nothing if the photo, the list or --within is bad" with scenarios {
   with_inputs(scratched, "", () => {
     for within in ["-1", "65536", "1.5", "far", ""] {
