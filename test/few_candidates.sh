@@ -3,6 +3,7 @@
 # times the number of candidates. This draws large repairs of many shapes, with millions of
 # positions in reach, and leaves few of those as candidates. Each should take under a second.
 set -eu
+. "$(dirname "$0")/helpers.sh"
 
 { printf 'P5\n6000 4000\n255\n'; head -c 24000000 /dev/zero; } > photo
 
@@ -17,9 +18,8 @@ draw() {
 # 20 times the rim times the candidates of any job here, and takes about a second.
 expect_quick() {
   printf '%s\n%s\n' "$repair" "$1" > list
-  code=0
-  timeout 10 "$PROGRAM" suggest photo list -o new --within "$2" > out 2>&1 || code=$?
-  test "$code" = "$3" || { echo "exit code $code with --within $2 for:"; cat list; exit 1; } >&2
+  expect_exit "$3" timeout 10 "$PROGRAM" suggest photo list -o new --within "$2" > out 2>&1 ||
+    { cat list >&2; exit 1; }
 }
 
 for _ in 1 2 3 4 5 6; do

@@ -1,6 +1,7 @@
 #!/bin/sh
 # Runs the built program, $PROGRAM, on a full-size scan, and on the longest sides that a recipe has.
 set -eu
+. "$(dirname "$0")/helpers.sh"
 
 # Prints a photo that's all white, apart from its first $3 pixels, which are black scratches.
 photo() {
@@ -39,9 +40,7 @@ photo 20000 2 0 > white.pgm
 awk 'BEGIN {
   for (x = 0; x < 20000; x++) printf "repair %d,0 1x1 from %d,1\nscratch %d,1 1x1\n", x, x, x
 }' > list
-code=0
-"$PROGRAM" write white.pgm list -o recipe 2> err || code=$?
-test "$code" = 1
+expect_exit 1 "$PROGRAM" write white.pgm list -o recipe 2> err
 awk 'BEGIN {
   for (x = 0; x < 20000; x++)
     printf "line %d needs a different source: it would copy the scratch at %d,1 (1 pixel left)\n",
@@ -50,7 +49,5 @@ awk 'BEGIN {
 
 # With 10,000 ranges in reverse order, --lines chooses every other one of those repairs.
 lines=$(awk 'BEGIN { for (n = 39997; n > 1; n -= 4) printf "%d-%d,", n, n + 1; print 1 }')
-code=0
-"$PROGRAM" write white.pgm list -o recipe --lines "$lines" 2> chosen.err || code=$?
-test "$code" = 1
+expect_exit 1 "$PROGRAM" write white.pgm list -o recipe --lines "$lines" 2> chosen.err
 awk 'NR % 2' err | cmp - chosen.err

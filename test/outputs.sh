@@ -1,7 +1,7 @@
 #!/bin/sh
 # Checks on a real system which existing outputs the built program, $PROGRAM, will replace.
 set -eu
-example=$(dirname "$0")/../example
+. "$(dirname "$0")/helpers.sh"
 
 cp "$example/photo.pgm" photo
 cp photo original
@@ -9,30 +9,22 @@ echo 'repair 1,0 2x2 from 7,0' > list
 cp list list.kept
 "$PROGRAM" write photo list -o recipe
 
-# Takes the kind that's saved, and the program's arguments, of which the last is the output.
-expect_refused() {
-  kind=$1
-  shift
-  code=0
-  "$PROGRAM" "$@" 2> err || code=$?
-  test "$code" = 2
-  for out; do :; done
-  echo "patch-order: $out: it's not a $kind, so it won't be replaced" | diff - err
-}
+not_a_recipe="it's not a recipe, so it won't be replaced"
+not_a_list="it's not a list, so it won't be replaced"
 
 # A file of another kind is kept, whatever it's called, and wherever the streams lead.
 ln -s original symbolic
 ln original hard
 for out in original symbolic hard "/dev/..$PWD/original"; do
-  expect_refused recipe write photo list -o "$out"
-  expect_refused recipe write photo list -o "$out" >> original
-  expect_refused list suggest photo list -o "$out"
+  expect_refused "$not_a_recipe" write photo list -o "$out"
+  expect_refused "$not_a_recipe" write photo list -o "$out" >> original
+  expect_refused "$not_a_list" suggest photo list -o "$out"
 done
-expect_refused recipe write photo list -o /dev/stdin < original
-expect_refused recipe write photo list -o /dev/fd/3 3>> original
+expect_refused "$not_a_recipe" write photo list -o /dev/stdin < original
+expect_refused "$not_a_recipe" write photo list -o /dev/fd/3 3>> original
 cmp original photo
 
-cat list | expect_refused recipe write photo /dev/stdin -o list
+cat list | expect_refused "$not_a_recipe" write photo /dev/stdin -o list
 cmp list list.kept
 
 # What goes to a standard stream is added to whatever is there already.
@@ -47,7 +39,7 @@ cmp empty recipe
 
 # Only the beginning of a large file is read. These have 64 GB each, nearly all of it a hole.
 truncate -s 64G huge
-expect_refused list suggest photo list -o huge
+expect_refused "$not_a_list" suggest photo list -o huge
 cp recipe huge.recipe
 truncate -s 64G huge.recipe
 "$PROGRAM" write photo list -o huge.recipe
