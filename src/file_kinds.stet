@@ -1,7 +1,9 @@
 // Tells a recipe, a photo and a list apart by how they begin. The rest of a file may be anything.
+import ./jobs { byte_order_mark }
 
 pub type Kind = recipe | photo | list
 
+// The claims below hold the code to this definition, so it shares no helper or constant with it.
 pub spec fn is_of_kind(file: [u8], kind: Kind) -> Bool {
   match kind {
     :recipe => appears_at(file, "PPR1", 0)
@@ -41,8 +43,6 @@ pub spec fn may_replace(contents: [u8], file: [u8]) -> Bool {
   file.size == 0 or any kind: Kind { is_of_kind(file, kind) and is_of_kind(contents, kind) }
 }
 
-const byte_order_mark = "\u{feff}"
-
 // Returns none if the file is of no kind. One that has no word, or is empty, is a list.
 pub fn kind_of(file: [u8]) -> Kind? {
   claim every kind: Kind { is_of_kind(file, kind) == (result == kind) }
@@ -57,6 +57,9 @@ pub fn kind_of(file: [u8]) -> Kind? {
   none
 }
 
+// No kind takes more bytes to spell than this word.
+const longest_keyword = "scratch"
+
 // Whether this much of a file's beginning is enough to tell its kind.
 pub fn shows_kind(start: [u8]) -> Bool {
   claim if result {
@@ -67,7 +70,8 @@ pub fn shows_kind(start: [u8]) -> Bool {
     }
   }
 
-  start.size - first_word(start) > "scratch".size
+  // It takes the byte after a keyword too, to tell `scratch` from `scratched`.
+  start.size - first_word(start) > longest_keyword.size
 }
 
 // Returns where the first word outside comments begins, or the file's size if it has none.

@@ -42,7 +42,8 @@ pub data BadLine { line: Size, mistake: Mistake }
 
 type Entry = blank | repair(Rectangle, from: Point?) | scratch(Rectangle)
 
-const byte_order_mark = "\u{feff}"
+// Some editors put this at the start of a file, where it says nothing.
+pub const byte_order_mark = "\u{feff}"
 
 // A list's lines end at LF, but an editor may start a new line after any of these too.
 const other_line_breaks: List<Text> = ["\u{b}", "\u{c}", "\r", "\u{85}", "\u{2028}", "\u{2029}"]
