@@ -4,7 +4,8 @@
 import cli
 import io
 import system
-import ./file_kinds { Kind, is_of_kind }
+import ./failures { BadFile, bad_file }
+import ./file_kinds
 import ./jobs { Job }
 import ./legacy { Legacy }
 import ./list_format
@@ -13,7 +14,9 @@ import ./messages
 import ./pgm { Photo }
 import ./planning
 import ./rehearsal
+import ./saving
 import ./selecting { Lines }
+import ./streams { check_apart, flush_output, standard_error, standard_output, was_apart }
 import ./suggesting
 
 // Orders and divides a photo's repairs so that none of them copies a scratch.
@@ -55,37 +58,14 @@ claim never uses files except [io.read, io.is_same_file, io.stat, io.open, io.Fi
 
 // Nor does one replace an ordinary file of another kind, whatever that holds.
 // - It takes the system's word for what the file is and holds, at the time that it asks.
-claim before io.save(out, contents, _) inside save {
-  was_no_ordinary_file(out) or was_printed_stream(out) or every file: List<u8> {
+claim before io.save(out, contents, _) inside saving.save {
+  was_no_ordinary_file(out) or streams.was_printed_stream(out) or every file: List<u8> {
     if io.holds(out.display(), file) { file_kinds.may_replace(contents, file) }
   }
 }
 
 spec fn was_no_ordinary_file(out: Path) -> Bool {
   last io.stat(out) returned found and found?.kind != some(:file)
-}
-
-// What's saved to standard output or standard error is printed there, and replaces no file.
-spec fn was_printed_stream(out: Path) -> Bool {
-  is_descriptor(out.display())
-    and (io.is_same_file(out, standard_output()) returned true
-      or io.is_same_file(out, standard_error()) returned true)
-}
-
-// A file that the command can't use, and why.
-type BadFile { name: Text, reason: Text }
-
-fn bad_file(file: cli.File, reason: Str) -> BadFile { BadFile { name: file.text(), reason } }
-
-// These are functions so that claims can name them.
-fn standard_output() -> Path { "/dev/stdout" }
-fn standard_error() -> Path { "/dev/stderr" }
-fn nowhere() -> Path { "/dev/null" }
-
-// Whether a path names a stream that's already open, and not the file that it was redirected to.
-fn is_descriptor(path: Str) -> Bool {
-  names = path.split('/').filter(name => name != "" and name != ".")
-  path.starts_with("/") and names is ["dev", "stdout"] | ["dev", "stderr"] | ["dev", "fd", _]
 }
 
 fn read_photo(file: cli.File) -> Photo {
@@ -128,70 +108,6 @@ fn apply_lines(file: cli.File, job: Job, lines: Lines?) -> Job {
   selected
 }
 
-fn save(out: cli.File, contents: [u8], inputs: [cli.File]) {
-  is_printed = is_printed_stream(out.path())
-  for input in inputs {
-    if io.is_same_file(out.path(), input.path()) {
-      fail bad_file(out, "the output would overwrite an input")
-    }
-  }
-
-  if not is_printed and io.stat(out.path())?.kind == some(:file) {
-    check_kind(out, file_kinds.kind_of(contents) else panic("each command saves a known kind"))
-  }
-
-  io.save(out.path(), contents)
-}
-
-fn is_printed_stream(path: Path) -> Bool {
-  is_descriptor(path.display())
-    and (io.is_same_file(path, standard_output()) or io.is_same_file(path, standard_error()))
-}
-
-// Refuses an ordinary file unless it's empty or of this kind.
-fn check_kind(out: cli.File, kind: Kind) {
-  start = read_start(out.path()) catch e {
-    fail bad_file(out, "it can't be read ({e.reason}), so it counts as not a {kind.name}")
-  }
-
-  if not start.is_empty() and file_kinds.kind_of(start) != kind {
-    fail bad_file(out, "it's not a {kind.name}, so it won't be replaced")
-  }
-}
-
-// Reads enough of a file to tell its kind, since the whole of it may not fit in memory.
-fn read_start(path: Path) -> List<u8> {
-  claim every whole: List<u8> {
-    if succeeds and io.holds(path.display(), whole) {
-      result.is_empty() == whole.is_empty()
-        and every kind: Kind { is_of_kind(result, kind) == is_of_kind(whole, kind) }
-    }
-  }
-
-  file = io.open(path)
-  var wanted = 4096
-  loop {
-    var start = List.filled(wanted, u8(0))
-    count = file.read_at(0, edit start)
-    start.truncate(count)
-    if count < wanted or file_kinds.shows_kind(start) { return start }
-    wanted *= 2
-  }
-}
-
-// Refuses an output that's the same file as a stream which will be printed to.
-fn check_apart(out: cli.File, stream: Path, reason: Str) {
-  if io.is_same_file(out.path(), stream) and not io.is_same_file(out.path(), nowhere()) {
-    fail bad_file(out, reason)
-  }
-}
-
-fn flush_output() {
-  if Stdout.flush() is :failed(reason) {
-    fail BadFile { name: "standard output", reason: "{reason}" }
-  }
-}
-
 // Whether a job and its pixels are the ones in these files.
 spec fn was_read(job: Job, pixels: [u8], photo_file: cli.File, repairs_file: cli.File) -> Bool {
   (any io.read(path, _) returned list {
@@ -205,11 +121,6 @@ spec fn was_read(job: Job, pixels: [u8], photo_file: cli.File, repairs_file: cli
           and photo.height == job.height
       }
     }
-}
-
-// Whether the system has said that what's printed to this stream can't spoil the output.
-spec fn was_apart(out: Path, stream: Path) -> Bool {
-  io.is_same_file(out, stream) returned false or io.is_same_file(out, nowhere()) returned true
 }
 
 // Returns 1 if any chosen repair is unfinished. The recipe then has all that could be repaired.
@@ -280,7 +191,7 @@ fn write(photo_file: cli.File, repairs_file: cli.File, options: Write) -> u8 {
   clash = "the steps or messages would be printed into the recipe"
   if options.steps { check_apart(options.out, standard_output(), clash) }
   if not plan.unfinished.is_empty() { check_apart(options.out, standard_error(), clash) }
-  save(options.out, plan.recipe, inputs: [photo_file, repairs_file])
+  saving.save(options.out, plan.recipe, inputs: [photo_file, repairs_file])
   for done, repair in plan.unfinished {
     invariant io.print_error.calls.size == done
 
@@ -353,7 +264,7 @@ fn suggest(photo_file: cli.File, repairs_file: cli.File, options: Suggest) -> u8
   clash = "the sources or messages would be printed into the new list"
   if not revision.suggestions.is_empty() { check_apart(options.out, standard_output(), clash) }
   if not revision.unfinished.is_empty() { check_apart(options.out, standard_error(), clash) }
-  save(options.out, revision.list, inputs: [photo_file, repairs_file])
+  saving.save(options.out, revision.list, inputs: [photo_file, repairs_file])
   for done, repair in revision.unfinished {
     invariant io.print_error.calls.size == done
 
@@ -386,7 +297,7 @@ fn replay(photo_file: cli.File, recipe_file: cli.File, options: Replay) -> u8 {
     fail bad_file(recipe_file, refusal.message)
   }
 
-  save(options.out, pgm.encode(photo), inputs: [photo_file, recipe_file])
+  saving.save(options.out, pgm.encode(photo), inputs: [photo_file, recipe_file])
   0
 }
 

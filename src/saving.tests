@@ -1,6 +1,5 @@
 // Tries, on a simulated machine, which files each command will and won't save over.
 import file_details
-import io
 import server/scenarios {
   main_host, CommandResult, check_all_or_nothing, read_file_bytes, run_command, write_file,
 }
