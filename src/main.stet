@@ -45,18 +45,27 @@ Write is cli.Cli { out as "-o --out FILE", lines as "--lines LINES" }
 Suggest is cli.Cli { out as "-o --out FILE", reach as "--within N" }
 Replay is cli.Cli { out as "-o --out FILE" }
 
-// No command overwrites a file that it has read, under any name. It reads nothing after it saves,
-// and has no other way to change a file.
+// No command overwrites an input, under any name. An input is any file that's read by `io.read`.
 // - It takes the system's word for which names are one file, at the time that it asks.
 claim before io.save(out, _, _) {
   every io.read(input, _) returned _ { last io.is_same_file(out, input) returned false }
 }
 
+// The only other file that's read is the output, and only by the check of its kind, which returns
+// none of its bytes. So no input can get around the claim above.
+claim before io.save(out, _, _) {
+  every io.open(opened) returned _ { opened == out }
+}
+
+claim never uses io.open except [saving.check_kind]
+claim never uses io.File.read_at except [saving.check_kind]
+
+// A command reads nothing after it saves, and has no other way to read or change a file.
 claim before io.read(_, _) { io.save never called }
 claim before io.open(_) { io.save never called }
 claim never uses files except [io.read, io.is_same_file, io.stat, io.open, io.File.read_at, io.save]
 
-// Nor does one replace an ordinary file of another kind, whatever that holds.
+// No command replaces an ordinary file of another kind, whatever that holds.
 // - It takes the system's word for what the file is and holds, at the time that it asks.
 claim before io.save(out, contents, _) inside saving.save {
   was_no_ordinary_file(out) or streams.was_printed_stream(out) or every file: List<u8> {
