@@ -1,5 +1,8 @@
 // Tells a recipe, a photo and a list apart by how they begin. The rest of a file may be anything.
-import ./jobs { byte_order_mark }
+import ./jobs { Job, byte_order_mark }
+import ./list_format { is_read_from, lines_of }
+
+part proofs/file_kinds
 
 pub type Kind = recipe | photo | list
 

@@ -200,7 +200,7 @@ fn write(photo_file: cli.File, repairs_file: cli.File, options: Write) -> u8 {
   clash = "the steps or messages would be printed into the recipe"
   if options.steps { check_apart(options.out, standard_output(), clash) }
   if not plan.unfinished.is_empty() { check_apart(options.out, standard_error(), clash) }
-  saving.save(options.out, plan.recipe, inputs: [photo_file, repairs_file])
+  saving.save(options.out, :recipe, plan.recipe, inputs: [photo_file, repairs_file])
   for done, repair in plan.unfinished {
     invariant io.print_error.calls.size == done
 
@@ -273,7 +273,7 @@ fn suggest(photo_file: cli.File, repairs_file: cli.File, options: Suggest) -> u8
   clash = "the sources or messages would be printed into the new list"
   if not revision.suggestions.is_empty() { check_apart(options.out, standard_output(), clash) }
   if not revision.unfinished.is_empty() { check_apart(options.out, standard_error(), clash) }
-  saving.save(options.out, revision.list, inputs: [photo_file, repairs_file])
+  saving.save(options.out, :list, revision.list, inputs: [photo_file, repairs_file])
   for done, repair in revision.unfinished {
     invariant io.print_error.calls.size == done
 
@@ -306,7 +306,7 @@ fn replay(photo_file: cli.File, recipe_file: cli.File, options: Replay) -> u8 {
     fail bad_file(recipe_file, refusal.message)
   }
 
-  saving.save(options.out, pgm.encode(photo), inputs: [photo_file, recipe_file])
+  saving.save(options.out, :photo, pgm.encode(photo), inputs: [photo_file, recipe_file])
   0
 }
 

@@ -1,4 +1,5 @@
 // Reads and writes gray photos in Netpbm's PGM format.
+import ./file_kinds
 import ./geometry { Length }
 
 // A binary file has a byte for each pixel, and a plain one has a decimal number.
@@ -79,6 +80,8 @@ fn skip_comment(file: [u8], at: Int) -> Int {
 }
 
 pub fn encode(photo: Photo) -> List<u8> {
+  claim file_kinds.is_of_kind(result, :photo)
+
   header = "{photo.width} {photo.height}\n{photo.white}\n"
   match photo.encoding {
     :binary => concat(["P5\n", header, photo.pixels])

@@ -6,7 +6,12 @@ import ./failures { bad_file }
 import ./file_kinds { Kind, is_of_kind }
 import ./streams
 
-pub fn save(out: cli.File, contents: [u8], inputs: [cli.File]) {
+// Refuses an output that's one of the inputs, or an ordinary file of another kind.
+pub fn save(out: cli.File, kind: Kind, contents: [u8], inputs: [cli.File]) {
+  proved require is_of_kind(contents, kind)
+
+  // This comes first because an input may be named /dev/stdout too. The claim about inputs goes by
+  // the system's last answer for each one, so nothing may ask again after the loop.
   is_printed = streams.is_printed_stream(out.path())
   for input in inputs {
     if io.is_same_file(out.path(), input.path()) {
@@ -14,10 +19,7 @@ pub fn save(out: cli.File, contents: [u8], inputs: [cli.File]) {
     }
   }
 
-  if not is_printed and io.stat(out.path())?.kind == some(:file) {
-    check_kind(out, file_kinds.kind_of(contents) else panic("each command saves a known kind"))
-  }
-
+  if not is_printed and io.stat(out.path())?.kind == some(:file) { check_kind(out, kind) }
   io.save(out.path(), contents)
 }
 

@@ -1,5 +1,6 @@
 // Gives a clean source to each repair that needs one.
 import parallel
+import ./file_kinds
 import ./jobs { Job, Repair }
 import ./list_format { is_read_from }
 import ./masking { MaskedPhoto }
@@ -84,6 +85,7 @@ pub fn revise(list: [u8], job: Job, photo: Photo, reach: Reach) -> Revision {
   claim are_best(result.suggestions, unfinished_in(job), job, photo, reach)
   claim rewriting.is_edited(list, result.list, result.suggestions.map(it => it.to_edit()))
   claim is_read_from(result.job, result.list), has_sources(result.job, job, result.suggestions)
+  claim file_kinds.is_of_kind(result.list, :list)
   claim result.unfinished == unfinished_in(result.job)
 
   suggestions = find_sources(job, photo, unfinished_in(job), reach)
@@ -99,6 +101,7 @@ pub fn revise(list: [u8], job: Job, photo: Photo, reach: Reach) -> Revision {
     panic("the new list doesn't say what was found")
   }
 
+  proof file_kinds.a_list_that_reads_is_a_list(revised, new_list)
   unfinished = unfinished_in(revised)
   Revision { list: new_list, job: revised, suggestions, unfinished }
 }
