@@ -4,19 +4,19 @@
 import cli
 import io
 import system
+import ./delivering { Delivery, deliver }
 import ./failures { BadFile, bad_file }
 import ./file_kinds
 import ./jobs { Job }
 import ./legacy { Legacy }
 import ./list_format
 import ./matching { Reach }
-import ./messages
 import ./pgm { Photo }
 import ./planning
 import ./rehearsal
 import ./saving
 import ./selecting { Lines }
-import ./streams { check_apart, flush_output, standard_error, standard_output, was_apart }
+import ./streams
 import ./suggesting
 
 // Orders and divides a photo's repairs so that none of them copies a scratch.
@@ -134,160 +134,79 @@ spec fn was_read(job: Job, pixels: [u8], photo_file: cli.File, repairs_file: cli
 
 // Returns 1 if any chosen repair is unfinished. The recipe then has all that could be repaired.
 fn write(photo_file: cli.File, repairs_file: cli.File, options: Write) -> u8 {
-  // What's saved is a checked recipe for the list's bytes and the chosen lines, at the photo's
-  // size.
+  // What's delivered is a checked recipe for the list's bytes and the chosen lines, at the photo's
+  // size, with its unfinished repairs and any steps that were asked for.
   claim planning.plan.calls.size <= 1
-  claim before io.save(out, contents, _) {
-    out == options.out.path() and any planning.plan(job, pixels) returned plan {
+  claim before deliver(out, delivery, _, _) {
+    out == options.out and any planning.plan(job, pixels) returned plan {
       (any apply_lines(_, whole, _) returned _ {
         was_read(whole, pixels, photo_file, repairs_file)
           and is_asked_for(job, whole, selecting.add_up(options.lines))
       })
-        and contents == plan.recipe
         and plan.is_right_for(job)
-        and rehearsal.passes(recipe: contents, photo: pixels) returned true
+        and rehearsal.passes(recipe: plan.recipe, photo: pixels) returned true
+        and delivery.contents == plan.recipe
+        and delivery.unfinished == plan.unfinished
+        and delivery.listing == if options.steps { :steps(plan.steps) } else { :nothing }
     }
   }
+
+  claim if succeeds { deliver returned result }
+  claim never uses files except [files.read, deliver]
 
   // It stops if no repair is chosen.
   claim if apply_lines failed _ { fails and io.save never called }
-
-  // The restorer is told of each unfinished repair, once and in order, and of no other.
-  claim before io.print_error(message) {
-    any planning.plan(_, _) returned plan {
-      plan.unfinished.get(io.print_error.calls.size) is some(repair)
-        and message == messages.describe_unfinished(repair)
-    }
-  }
-
-  claim if succeeds {
-    io.save returned _ and any planning.plan(_, _) returned plan {
-      io.print_error.calls.size == plan.unfinished.size
-        and result == if plan.unfinished.is_empty() { 0 } else { 1 }
-    }
-  }
-
-  // With --steps, each of the recipe's patches is listed in its turn.
-  claim before Console.print(text) {
-    any planning.plan(_, _) returned plan {
-      plan.steps.get(Console.print.calls.size) is some(step)
-        and text == messages.describe_step(step)
-    }
-  }
-
-  claim if succeeds {
-    any planning.plan(_, _) returned plan {
-      Console.print.calls.size == if options.steps { plan.steps.size } else { 0 }
-    }
-  }
-
-  // A print only fills a buffer, so there's no success until the system has taken every line.
-  claim if succeeds {
-    after Console.print(_) returned _ { Stdout.flush returned :done }
-  }
-
-  // Nothing is printed into the recipe.
-  claim before Console.print(_) { was_apart(options.out.path(), standard_output()) }
-  claim before io.print_error(_) { was_apart(options.out.path(), standard_error()) }
-
-  claim never uses files except [files.read, io.save]
 
   photo = read_photo(photo_file)
   list = io.read(repairs_file.path())
   listed = parse_job(repairs_file, list, photo)
   lines = selecting.add_up(options.lines)
   plan = planning.plan(apply_lines(repairs_file, listed, lines), photo.pixels)
+  delivery = Delivery {
+    kind: :recipe,
+    contents: plan.recipe,
+    unfinished: plan.unfinished,
+    listing: if options.steps { :steps(plan.steps) } else { :nothing },
+  }
+
   clash = "the steps or messages would be printed into the recipe"
-  if options.steps { check_apart(options.out, standard_output(), clash) }
-  if not plan.unfinished.is_empty() { check_apart(options.out, standard_error(), clash) }
-  saving.save(options.out, :recipe, plan.recipe, inputs: [photo_file, repairs_file])
-  for done, repair in plan.unfinished {
-    invariant io.print_error.calls.size == done
-
-    io.print_error(messages.describe_unfinished(repair))
-  }
-
-  if options.steps {
-    for done, step in plan.steps {
-      invariant Console.print.calls.size == done
-
-      Console.print(messages.describe_step(step))
-    }
-
-    flush_output()
-  }
-
-  if plan.unfinished.is_empty() { 0 } else { 1 }
+  deliver(options.out, delivery, inputs: [photo_file, repairs_file], clash: clash)
 }
 
 // Returns 1 if any repair in the new list is unfinished.
 fn suggest(photo_file: cli.File, repairs_file: cli.File, options: Suggest) -> u8 {
-  // What's saved is the revision of the list that was named, for the photo that was named.
+  // What's delivered is the revision of the list that was named, for the photo that was named, with
+  // its unfinished repairs and its sources.
   claim suggesting.revise.calls.size <= 1
-  claim before io.save(out, contents, _) {
-    out == options.out.path() and any suggesting.revise(list, job, photo, reach) returned revision {
-      contents == revision.list
-        and reach == options.reach
+  claim before deliver(out, delivery, _, _) {
+    out == options.out and any suggesting.revise(list, job, photo, reach) returned revision {
+      sources = revision.suggestions
+      reach == options.reach
         and (any io.read(path, _) returned bytes { path == repairs_file.path() and bytes == list })
         and was_read(job, photo.pixels, photo_file, repairs_file)
-        and any read_photo(file) returned decoded { file == photo_file and decoded == photo }
+        and (any read_photo(file) returned decoded { file == photo_file and decoded == photo })
+        and delivery.contents == revision.list
+        and delivery.unfinished == revision.unfinished
+        and delivery.listing == if sources.is_empty() { :nothing } else { :sources(sources) }
     }
   }
 
-  // Each unfinished repair and each source is printed once and in order, and nothing else is.
-  claim before io.print_error(message) {
-    any suggesting.revise(_, _, _, _) returned revision {
-      revision.unfinished.get(io.print_error.calls.size) is some(repair)
-        and message == messages.describe_unfinished(repair)
-    }
-  }
-
-  claim before Console.print(text) {
-    any suggesting.revise(_, _, _, _) returned revision {
-      revision.suggestions.get(Console.print.calls.size) is some(suggestion)
-        and text == messages.describe_suggestion(suggestion)
-    }
-  }
-
-  claim if succeeds {
-    io.save returned _ and any suggesting.revise(_, _, _, _) returned revision {
-      io.print_error.calls.size == revision.unfinished.size
-        and Console.print.calls.size == revision.suggestions.size
-        and result == if revision.unfinished.is_empty() { 0 } else { 1 }
-    }
-  }
-
-  claim if succeeds {
-    after Console.print(_) returned _ { Stdout.flush returned :done }
-  }
-
-  // Nothing is printed into the new list.
-  claim before Console.print(_) { was_apart(options.out.path(), standard_output()) }
-  claim before io.print_error(_) { was_apart(options.out.path(), standard_error()) }
-
-  claim never uses files except [files.read, io.save]
+  claim if succeeds { deliver returned result }
+  claim never uses files except [files.read, deliver]
 
   photo = read_photo(photo_file)
   list = io.read(repairs_file.path())
   revision = suggesting.revise(list, parse_job(repairs_file, list, photo), photo, options.reach)
+  sources = revision.suggestions
+  delivery = Delivery {
+    kind: :list,
+    contents: revision.list,
+    unfinished: revision.unfinished,
+    listing: if sources.is_empty() { :nothing } else { :sources(sources) },
+  }
+
   clash = "the sources or messages would be printed into the new list"
-  if not revision.suggestions.is_empty() { check_apart(options.out, standard_output(), clash) }
-  if not revision.unfinished.is_empty() { check_apart(options.out, standard_error(), clash) }
-  saving.save(options.out, :list, revision.list, inputs: [photo_file, repairs_file])
-  for done, repair in revision.unfinished {
-    invariant io.print_error.calls.size == done
-
-    io.print_error(messages.describe_unfinished(repair))
-  }
-
-  for done, suggestion in revision.suggestions {
-    invariant Console.print.calls.size == done
-
-    Console.print(messages.describe_suggestion(suggestion))
-  }
-
-  flush_output()
-  if revision.unfinished.is_empty() { 0 } else { 1 }
+  deliver(options.out, delivery, inputs: [photo_file, repairs_file], clash: clash)
 }
 
 fn replay(photo_file: cli.File, recipe_file: cli.File, options: Replay) -> u8 {
@@ -311,6 +230,11 @@ fn replay(photo_file: cli.File, recipe_file: cli.File, options: Replay) -> u8 {
 }
 
 fn run(command: Command) -> u8 {
+  // A command prints only by its one delivery.
+  claim deliver.calls.size <= 1
+  claim never uses Stdout except [deliver]
+  claim never uses Stderr except [deliver]
+
   match command {
     :write(photo, repairs, options) => write(photo, repairs, options)
     :suggest(photo, repairs, options) => suggest(photo, repairs, options)
