@@ -1,10 +1,10 @@
 // A photo as the search for a source sees it, with the grays of its marked pixels left out.
+import ./damage_map
 import ./geometry { Length }
 import ./grid { Grid }
 import ./jobs { Job }
 import ./match_rules { gray, is_clean_strip, is_visible }
 import ./pgm { Photo, White }
-import ./rules
 
 // How far a rim reaches around an area, and so how far outside the photo the search may look.
 pub const margin = 2
@@ -45,7 +45,7 @@ pub fn MaskedPhoto.new(photo: Photo, job: Job) -> MaskedPhoto {
   require photo.width == job.width, photo.height == job.height
   claim identical(result.original, photo), identical(result.job, job)
 
-  marked = rules.marked_damage(job)
+  marked = damage_map.marked_damage(job)
   grays = List.filled_by(photo.height + 2 * margin, row => {
     List.filled_by(photo.width + 2 * margin, column => {
       visible_gray(photo, marked, column - margin, row - margin)

@@ -1,4 +1,5 @@
 // Turns a job into a recipe that has passed the audit and the old replay.
+import ./audit
 import ./choices { Choices }
 import ./jobs { Job }
 import ./ordering { Step }
@@ -30,7 +31,7 @@ pub fn plan(job: Job, photo: [u8]) -> Plan {
   traced = tracing.trace(choices)
   steps = ordering.order(choices, traced.repairable)
   patches = steps.map(step => step.patch)
-  if not rules.audit(choices, patches, traced.unfinished) {
+  if not audit.passes(choices, patches, traced.unfinished) {
     panic("the ordered patches break a rule")
   }
 

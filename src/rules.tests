@@ -1,97 +1,0 @@
-import ./helpers { patch }
-import ./jobs
-
-// The first repair borrows from the second, and the third takes one of the first's pixels.
-const list = "repair 0,0 3x1 from 4,0\nrepair 4,0 2x1 from 8,0\nrepair 2,0 1x1 from 9,0"
-
-const first = patch(0, 0, 2, 1, from: (4, 0))
-const second = patch(4, 0, 2, 1, from: (8, 0))
-const third = patch(2, 0, 1, 1, from: (9, 0))
-
-// With this scratch, the first two repairs each have one pixel left.
-const scratched = "{list}\nscratch 8,0 1x1"
-const partial = [patch(5, 0, 1, 1, from: (9, 0)), patch(1, 0, 1, 1, from: (5, 0)), third]
-
-// The audit doesn't look at a report's cause.
-fn report(line: Size, pixels_left: Size = 1) -> Unfinished {
-  Unfinished { line, pixels_left, cause: :waiting(2, false) }
-}
-
-fn passes(
-  repairs: Str,
-  patches: [Patch],
-  reported: [Unfinished] = [],
-  skipped_line: Size? = none,
-) -> Bool {
-  job = jobs.parse(repairs, 10, 1)
-  marked = job.repairs.map(repair => Repair { ..repair, is_skipped: repair.line == skipped_line })
-  audit(Choices(Job { ..job, repairs: marked }), patches, reported)
-}
-
-test "the audit passes any order that keeps the rules" {
-  expect passes(list, [second, first, third])
-  expect passes(list, [third, second, first])
-}
-
-test "it refuses a patch that copies damage" {
-  expect not passes(list, [first, second, third])
-  expect not passes("{list}\nscratch 8,0 1x1", [second, first, third])
-  expect not passes("repair 1,0 2x1 from 0,0", [patch(1, 0, 2, 1, from: (0, 0))])
-}
-
-test "it refuses a patch outside the repair areas or the photo" {
-  expect not passes(list, [second, first, third, patch(each(3, 10), 0, 1, 1, from: (9, 0))])
-  expect not passes("scratch 3,0 1x1", [patch(3, 0, 1, 1, from: (9, 0))])
-}
-
-test "it refuses an earlier choice in place of a later one" {
-  expect not passes(list, [second, third, patch(0, 0, 3, 1, from: (4, 0))])
-  expect not passes(list, [second, patch(0, 0, 3, 1, from: (4, 0))])
-}
-
-test "it refuses a pixel that's written twice, even with the same gray" {
-  expect not passes(list, [second, first, third, each(third, patch(1, 0, 1, 1, from: (5, 0)))])
-}
-
-test "it lets a pixel be left only if it's reported, and has no clean source" {
-  expect passes(scratched, partial, reported: [report(1), report(2)])
-  expect not passes(scratched, partial, reported: [report(each(1, 2))])
-  expect not passes(list, [second, third], reported: [report(1, pixels_left: 2)])
-}
-
-test "it lets a repair with an open source be left if it's reported, and never be written" {
-  open = "repair 2,0 1x1 from 9,0\nrepair 2,0 1x1 from ?"
-  expect passes(open, [], reported: [report(2)])
-  expect not passes(open, [])
-  expect not passes(open, [third])
-}
-
-test "it refuses a report of a complete repair, or of a line that has none" {
-  extra = report(each(3, 4, 99), pixels_left: each(0, 1))
-  expect not passes(scratched, partial, reported: [report(1), report(2), extra])
-  expect not passes(list, [second, first, third], reported: [extra])
-}
-
-test "it refuses a report of a repair that a later one hides" {
-  hidden = "repair 2,0 1x1 from 2,0\nrepair 2,0 1x1 from 9,0"
-  expect passes(hidden, [third])
-  expect not passes(hidden, [third], reported: [report(1)])
-}
-
-test "it refuses reports that are repeated, out of order or miscounted" {
-  expect not passes(scratched, partial, reported: [report(1), report(2), report(each(1, 2))])
-  expect not passes(scratched, partial, reported: [report(2), report(1)])
-  expect not passes(scratched, partial, reported: [report(1), report(2, pixels_left: each(0, 2))])
-}
-
-test "it lets a skipped repair be left, and never be written or reported" {
-  expect passes(list, [second, first], skipped_line: 3)
-  expect not passes(list, [second, first, third], skipped_line: 3)
-  expect not passes(list, [second, first], reported: [report(3)], skipped_line: 3)
-}
-
-test "it refuses a patch that copies a skipped repair's area, or shows through it" {
-  expect passes(list, [third], reported: [report(1, pixels_left: 2)], skipped_line: 2)
-  expect not passes(list, [first, third], skipped_line: 2)
-  expect not passes(list, [second, patch(0, 0, 3, 1, from: (4, 0))], skipped_line: 3)
-}
