@@ -1,33 +1,33 @@
 // Checks a recipe's patches and its reports. It's proved to pass only those that keep the rules in
 // rules.stet, and nothing here depends on how they were found.
-import ./choices { Choices }
 import ./damage_map { marked_damage, shows_damage }
 import ./geometry { Patch, Point, Rectangle }
 import ./grid { Grid }
 import ./jobs { Job, Repair }
 import ./rules {
-  copies_only_clean, follows_choices, has_clean_source, is_accounted_for, is_reported, is_unwritten,
+  copies_only_clean, follows_winners, has_clean_source, is_accounted_for, is_reported, is_unwritten,
   keeps_rules, left_above, left_in_row, pixels_left, reports_truly, writes_once,
 }
 import ./tracing { Unfinished }
+import ./winners { Winners }
 
 // Steps through the patches with a map of the damage.
-pub fn passes(choices: Choices, patches: [Patch], unfinished: [Unfinished]) -> Bool {
-  claim if result { keeps_rules(choices.job, patches, unfinished) }
+pub fn passes(winners: Winners, patches: [Patch], unfinished: [Unfinished]) -> Bool {
+  claim if result { keeps_rules(winners.job, patches, unfinished) }
 
-  job = choices.job
+  job = winners.job
   var damage = marked_damage(job)
   for step, patch in patches {
     // The map shows the damage that's left, and the patches so far have kept the rules.
     invariant shows_damage(damage, job, patches[..step]),
       copies_only_clean(job, patches[..step]),
       writes_once(patches[..step]),
-      every done in patches[..step] { follows_choices(job, done) }
+      every done in patches[..step] { follows_winners(job, done) }
 
     if not patch.fits(job.width, job.height) { return false }
     if not can_copy(job, damage, patch, proof_only(patches[..step])) { return false }
     if not can_write(job, damage, patch.area, proof_only(patches[..step])) { return false }
-    if not is_chosen(choices, patch) { return false }
+    if not matches_winners(winners, patch) { return false }
     damage.fill(patch.area, false)
   }
 
@@ -41,7 +41,7 @@ pub fn passes(choices: Choices, patches: [Patch], unfinished: [Unfinished]) -> B
       invariant every column in 0..x { is_accounted_for(job, patches, unfinished, column, y) }
 
       if not is_settled(
-        choices,
+        winners,
         damage,
         reported,
         Point { x, y },
@@ -53,7 +53,7 @@ pub fn passes(choices: Choices, patches: [Patch], unfinished: [Unfinished]) -> B
     }
   }
 
-  counts = count_left(choices, damage, proof_only(patches))
+  counts = count_left(winners, damage, proof_only(patches))
   reports_match_counts(job, unfinished, counts, proof_only(patches))
 }
 
@@ -87,15 +87,16 @@ fn can_write(job: Job, damage: Grid<Bool>, area: Rectangle, done: ProofOnly<[Pat
   true
 }
 
-fn is_chosen(choices: Choices, patch: Patch) -> Bool {
-  require patch.fits(choices.job.width, choices.job.height)
-  claim if result { follows_choices(choices.job, patch) }
+// Whether the winner of each of a patch's pixels asks for that copy, and isn't skipped.
+fn matches_winners(winners: Winners, patch: Patch) -> Bool {
+  require patch.fits(winners.job.width, winners.job.height)
+  claim if result { follows_winners(winners.job, patch) }
 
   every y in patch.area.y..patch.area.bottom() {
     every x in patch.area.x..patch.area.right() {
-      choices.winners.rows[y][x] is some(winner)
-        and not choices.job.repairs[winner].is_skipped
-        and has_same_shift(patch, choices.job.repairs[winner])
+      winners.indexes.rows[y][x] is some(winner)
+        and not winners.job.repairs[winner].is_skipped
+        and has_same_shift(patch, winners.job.repairs[winner])
     }
   }
 }
@@ -108,32 +109,32 @@ fn has_same_shift(patch: Patch, repair: Repair) -> Bool {
 
 // Whether a pixel needs nothing more, is skipped, or has been reported and has no clean source.
 fn is_settled(
-  choices: Choices,
+  winners: Winners,
   damage: Grid<Bool>,
   reported: Set<Size>,
   point: Point,
   patches: ProofOnly<[Patch]>,
   unfinished: ProofOnly<[Unfinished]>,
 ) -> Bool {
-  proved require shows_damage(damage, choices.job, patches)
+  proved require shows_damage(damage, winners.job, patches)
   proved require every line in reported { is_reported(unfinished, line) }
   claim if result {
-    is_accounted_for(choices.job, patches, unfinished, point.x, point.y)
+    is_accounted_for(winners.job, patches, unfinished, point.x, point.y)
   }
 
   if not damage.at(point) { return true }
-  winner = choices.winners.at(point) else return true
-  repair = choices.job.repairs[winner]
+  winner = winners.indexes.at(point) else return true
+  repair = winners.job.repairs[winner]
   if repair.is_skipped { return true }
   reported.has(repair.line) and (repair.from is none or damage.at(repair.patch().source_of(point)))
 }
 
 // Returns the number of pixels that each repair has left.
-fn count_left(choices: Choices, damage: Grid<Bool>, patches: ProofOnly<[Patch]>) -> List<Int> {
-  proved require shows_damage(damage, choices.job, patches)
-  claim are_counts_left(result, choices.job, patches)
+fn count_left(winners: Winners, damage: Grid<Bool>, patches: ProofOnly<[Patch]>) -> List<Int> {
+  proved require shows_damage(damage, winners.job, patches)
+  claim are_counts_left(result, winners.job, patches)
 
-  job = choices.job
+  job = winners.job
   var counts = List.filled(job.repairs.size, 0)
   for y in 0..job.height {
     invariant counts.size == job.repairs.size,
@@ -145,7 +146,7 @@ fn count_left(choices: Choices, damage: Grid<Bool>, patches: ProofOnly<[Patch]>)
           count == left_above(job, patches, index, y) + left_in_row(job, patches, index, y, x)
         }
 
-      if damage.rows[y][x] and choices.winners.rows[y][x] is some(winner) { counts[winner] += 1 }
+      if damage.rows[y][x] and winners.indexes.rows[y][x] is some(winner) { counts[winner] += 1 }
     }
   }
 

@@ -25,7 +25,7 @@ fn accepts(
 ) -> Bool {
   job = jobs.parse(repairs, 10, 1)
   marked = job.repairs.map(repair => Repair { ..repair, is_skipped: repair.line == skipped_line })
-  passes(Choices(Job { ..job, repairs: marked }), patches, reported)
+  passes(Winners(Job { ..job, repairs: marked }), patches, reported)
 }
 
 test "the audit passes any order that keeps the rules" {
@@ -44,7 +44,7 @@ test "it refuses a patch outside the repair areas or the photo" {
   expect not accepts("scratch 3,0 1x1", [patch(3, 0, 1, 1, from: (9, 0))])
 }
 
-test "it refuses an earlier choice in place of a later one" {
+test "it refuses an earlier repair in place of a later one" {
   expect not accepts(list, [second, third, patch(0, 0, 3, 1, from: (4, 0))])
   expect not accepts(list, [second, patch(0, 0, 3, 1, from: (4, 0))])
 }

@@ -23,7 +23,7 @@ pub fn Repair.fits(self, width: Length, height: Length) -> Bool {
   @area.fits(width, height) and (@from is none or @patch().fits(width, height))
 }
 
-// The repairs are in the order that the restorer chose them.
+// The repairs are in the list's order.
 pub data Job { width: Length, height: Length, repairs: List<Repair>, scratches: List<Rectangle> }
   where every repair in repairs { repair.fits(width, height) },
     every scratch in scratches { scratch.fits(width, height) }

@@ -44,7 +44,7 @@ test "--lines reports only the chosen repairs, and heeds a scratch on any line" 
   })
 }
 
-test "the later choice wins, whichever one is skipped" with scenarios {
+test "the later repair wins, whichever one is skipped" with scenarios {
   list = "repair 0,0 3x1 from 9,0\nrepair 2,0 2x1 from 7,0\nrepair 5,0 1x1 from 2,0"
   with_inputs(ramp, list, () => {
     expect write_lines("1") == CommandResult { stdout: "line 1: 0,0 2x1 from 9,0\n" }

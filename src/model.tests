@@ -24,7 +24,7 @@ pub fn is_skipped(job: Job, point: Point) -> Bool {
   last_repair(job, point) is some(repair) and repair.is_skipped
 }
 
-pub fn chosen_source(job: Job, point: Point) -> Point? {
+pub fn source_of(job: Job, point: Point) -> Point? {
   Repair { area, from: some(from), .. } = try last_repair(job, point) else return none
   Point { x: from.x + (point.x - area.x), y: from.y + (point.y - area.y) }
 }
@@ -34,7 +34,7 @@ pub fn clean_origin(job: Job, start: Point) -> Point? {
   var point = start
   for _ in 0..=job.width * job.height {
     if is_open(job, point) or is_skipped(job, point) { return none }
-    point = chosen_source(job, point) else {
+    point = source_of(job, point) else {
       return if job.scratches.any(scratch => is_in(scratch, point)) { none } else { point }
     }
   }
@@ -58,7 +58,7 @@ pub fn pixels_written(job: Job, repair: Repair) -> List<Point> {
 
 // Whether a pixel that can't be repaired has its own repair's source to blame.
 pub fn is_at_fault(job: Job, point: Point) -> Bool {
-  source = chosen_source(job, point) else return true
+  source = source_of(job, point) else return true
   last_repair(job, source) is none or comes_back(job, point)
 }
 
@@ -66,7 +66,7 @@ pub fn comes_back(job: Job, start: Point) -> Bool {
   var point = start
   for _ in 0..job.width * job.height {
     if is_skipped(job, point) { return false }
-    point = chosen_source(job, point) else return false
+    point = source_of(job, point) else return false
     if point == start { return true }
   }
 
@@ -77,7 +77,7 @@ pub fn comes_back(job: Job, start: Point) -> Bool {
 pub fn lenders(job: Job) -> Map<Int, Set<Int>> {
   var found = Map<Int, Set<Int>>()
   for repair in job.repairs {
-    sources = pixels_written(job, repair).filter_map(point => chosen_source(job, point))
+    sources = pixels_written(job, repair).filter_map(point => source_of(job, point))
     found[repair.line] = Set.of(sources.filter_map(source => last_repair(job, source)?.line))
   }
 

@@ -6,8 +6,8 @@ import ./samples
 import ./tracing
 
 fn steps_for(job: Job) -> List<Step> {
-  choices = Choices(job)
-  order(choices, tracing.trace(choices).repairable)
+  winners = Winners(job)
+  order(winners, tracing.trace(winners).repairable)
 }
 
 fn patches_for(lines: [Str]) -> List<Patch> {
@@ -48,7 +48,7 @@ test "a repair that overlaps its own source is written in strips, from the clean
   ]
 }
 
-test "a later choice wins even when it has to be written first" {
+test "a later repair wins even when it has to be written first" {
   expect patches_for(["repair 0,0 4x2 from 4,0", "repair 3,0 4x2 from 20,0"])
     == [patch(3, 0, 4, 2, from: (20, 0)), patch(0, 0, 3, 2, from: (4, 0))]
 }

@@ -1,13 +1,13 @@
 // What the rules mean for the finished photo. They're about single steps, and these proofs show
 // that keeping them rules out the harm that a restorer would see.
-import ./choices { is_last_choice, is_requested }
 import ./geometry { Patch }
 import ./jobs { Job, Repair }
 import ./rules {
-  copies_only_clean, follows_choices, is_damaged, is_marked, is_patched, is_reported, keeps_rules,
+  copies_only_clean, follows_winners, is_damaged, is_marked, is_patched, is_reported, keeps_rules,
   writes_once,
 }
 import ./tracing { Unfinished }
+import ./winners { is_last_over, is_requested }
 
 // Which pixel of the first photo is shown at x,y once these patches are applied in turn.
 pub spec fn origin(patches: [Patch], x: Int, y: Int) -> (Int, Int) {
@@ -24,7 +24,7 @@ pub spec fn origin(patches: [Patch], x: Int, y: Int) -> (Int, Int) {
 // no difference, since no patch reads a pixel that it also writes.
 pub proof fn no_patch_overlaps_its_source(job: Job, patches: [Patch], step: Int, x: Int, y: Int) {
   require copies_only_clean(job, patches), writes_once(patches)
-  require every patch in patches { follows_choices(job, patch) }
+  require every patch in patches { follows_winners(job, patch) }
   require 0 <= step < patches.size, patches[step].area.covers(x, y)
 
   (area, from) = (patches[step].area, patches[step].from)
@@ -32,7 +32,7 @@ pub proof fn no_patch_overlaps_its_source(job: Job, patches: [Patch], step: Int,
 }
 
 pub proof fn nothing_else_changes(job: Job, patches: [Patch], x: Int, y: Int) {
-  require every patch in patches { follows_choices(job, patch) }
+  require every patch in patches { follows_winners(job, patch) }
   require not is_requested(job.repairs, x, y)
   claim origin(patches, x, y) == (x, y)
 
@@ -55,9 +55,9 @@ pub proof fn no_scratch_spreads(job: Job, patches: [Patch], x: Int, y: Int) {
 }
 
 // A repaired pixel ends up the same as the source that the last repair over it names.
-pub proof fn last_choice_shows(job: Job, patches: [Patch], index: Int, x: Int, y: Int) {
-  require copies_only_clean(job, patches), every patch in patches { follows_choices(job, patch) }
-  require is_last_choice(job.repairs, index, x, y), is_patched(patches, x, y)
+pub proof fn last_repair_shows(job: Job, patches: [Patch], index: Int, x: Int, y: Int) {
+  require copies_only_clean(job, patches), every patch in patches { follows_winners(job, patch) }
+  require is_last_over(job.repairs, index, x, y), is_patched(patches, x, y)
 
   repair = job.repairs[index]
   claim repair.from is some(from) and {
@@ -70,17 +70,17 @@ pub proof fn last_choice_shows(job: Job, patches: [Patch], index: Int, x: Int, y
   (source_x, source_y) = (x - repair.area.x + from.x, y - repair.area.y + from.y)
   earlier = patches[..patches.size - 1]
   last = patches[patches.size - 1]
-  if is_patched(earlier, x, y) { last_choice_shows(job, earlier, index, x, y) }
+  if is_patched(earlier, x, y) { last_repair_shows(job, earlier, index, x, y) }
 
   // If the last patch writes the source again, it writes what was already there.
   if last.area.covers(source_x, source_y) {
     prove every lender in 0..job.repairs.size {
-      if is_last_choice(job.repairs, lender, source_x, source_y) {
+      if is_last_over(job.repairs, lender, source_x, source_y) {
         origin(patches, source_x, source_y) == origin(earlier, source_x, source_y)
       }
     } by {
-      if is_last_choice(job.repairs, lender, source_x, source_y) {
-        last_choice_shows(job, earlier, lender, source_x, source_y)
+      if is_last_over(job.repairs, lender, source_x, source_y) {
+        last_repair_shows(job, earlier, lender, source_x, source_y)
       }
     }
   }
@@ -96,19 +96,19 @@ pub proof fn nothing_is_left_unsaid(
 ) {
   require keeps_rules(job, patches, unfinished), is_requested(job.repairs, x, y)
   claim is_patched(patches, x, y) or any index, repair in job.repairs {
-    is_last_choice(job.repairs, index, x, y)
+    is_last_over(job.repairs, index, x, y)
       and (repair.is_skipped or is_reported(unfinished, repair.line))
   }
 
-  some_choice_is_last(job.repairs, x, y)
+  some_repair_is_last(job.repairs, x, y)
 }
 
-proof fn some_choice_is_last(repairs: [Repair], x: Int, y: Int) {
+proof fn some_repair_is_last(repairs: [Repair], x: Int, y: Int) {
   require is_requested(repairs, x, y)
-  claim any index in 0..repairs.size { is_last_choice(repairs, index, x, y) }
+  claim any index in 0..repairs.size { is_last_over(repairs, index, x, y) }
 
   if not repairs[repairs.size - 1].area.covers(x, y) {
-    some_choice_is_last(repairs[..repairs.size - 1], x, y)
+    some_repair_is_last(repairs[..repairs.size - 1], x, y)
   }
 }
 
@@ -122,7 +122,7 @@ pub proof fn no_recipe_repairs_more(
   y: Int,
 ) {
   require keeps_rules(job, patches, unfinished)
-  require copies_only_clean(job, rival), every patch in rival { follows_choices(job, patch) }
+  require copies_only_clean(job, rival), every patch in rival { follows_winners(job, patch) }
   claim if is_patched(rival, x, y) { is_patched(patches, x, y) }
 
   if rival.last() is some(Patch { area, from }) {

@@ -1,12 +1,12 @@
 // Turns a job into a recipe that has passed the audit and the old replay.
 import ./audit
-import ./choices { Choices }
 import ./jobs { Job }
 import ./ordering { Step }
 import ./recipe
 import ./rehearsal
 import ./rules
 import ./tracing { Unfinished }
+import ./winners { Winners }
 
 pub data Plan { recipe: List<u8>, steps: List<Step>, unfinished: List<Unfinished> }
 
@@ -23,20 +23,20 @@ pub fn plan(job: Job, photo: [u8]) -> Plan {
   claim result.is_right_for(job)
   claim result.unfinished == tracing.unfinished_in(job)
   claim every report in result.unfinished { report.cause.fits_choice(job) }
-  claim result.steps == ordering.order(Choices(job), tracing.trace(Choices(job)).repairable)
+  claim result.steps == ordering.order(Winners(job), tracing.trace(Winners(job)).repairable)
   claim rehearsal.passes(recipe: result.recipe, photo: photo) returned true
   claim rehearsal.was_replayed(result.recipe, job)
 
-  choices = Choices(job)
-  traced = tracing.trace(choices)
-  steps = ordering.order(choices, traced.repairable)
+  winners = Winners(job)
+  traced = tracing.trace(winners)
+  steps = ordering.order(winners, traced.repairable)
   patches = steps.map(step => step.patch)
-  if not audit.passes(choices, patches, traced.unfinished) {
+  if not audit.passes(winners, patches, traced.unfinished) {
     panic("the ordered patches break a rule")
   }
 
   bytes = recipe.encode(job.width, job.height, patches)
-  if not rehearsal.passes(bytes, photo, choices, traced.repairable) {
+  if not rehearsal.passes(bytes, photo, winners, traced.repairable) {
     panic("the old replay doesn't give the photo that was asked for")
   }
 

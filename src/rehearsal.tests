@@ -6,8 +6,8 @@ import ./tracing
 // The photo is all one gray, so only the numbered pictures can tell its pixels apart. Two pixels in
 // a column have numbers with the same low byte, and 256 rows apart, the same two low bytes.
 fn passes_on_flat_photo(recipe: [u8]) -> Bool {
-  choices = Choices(jobs.parse("repair 0,0 2x1 from 2,0\nrepair 2,0 2x1 from 9,1", 256, 300))
-  passes(recipe, List.filled(256 * 300, u8(7)), choices, tracing.trace(choices).repairable)
+  winners = Winners(jobs.parse("repair 0,0 2x1 from 2,0\nrepair 2,0 2x1 from 9,1", 256, 300))
+  passes(recipe, List.filled(256 * 300, u8(7)), winners, tracing.trace(winners).repairable)
 }
 
 fn saved(patches: [Patch]) -> List<u8> { Legacy.save(256, 300, patches) }
@@ -29,11 +29,11 @@ test "a wrong source is caught, whichever byte of its number differs" {
 }
 
 test "so is one that differs only in the fourth byte, in a full-size scan" {
-  choices = Choices(jobs.parse("repair 0,0 1x1 from 1,0", 4096, 4097))
+  winners = Winners(jobs.parse("repair 0,0 1x1 from 1,0", 4096, 4097))
   photo = List.filled(4096 * 4097, u8(7))
   for y in [0, 4096] {
     recipe = Legacy.save(4096, 4097, [patch(0, 0, 1, 1, from: (1, y))])
-    expect passes(recipe, photo, choices, [Point { x: 0, y: 0 }]) == (y == 0)
+    expect passes(recipe, photo, winners, [Point { x: 0, y: 0 }]) == (y == 0)
   }
 }
 

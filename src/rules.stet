@@ -1,9 +1,9 @@
 // The rules that a recipe has to keep. The claims on `audit.passes` hold it to these definitions,
 // so they mustn't call any of its code.
-import ./choices { is_last_choice, is_requested }
 import ./geometry { Patch, Rectangle }
 import ./jobs { Job }
 import ./tracing { Unfinished }
+import ./winners { is_last_over, is_requested }
 
 pub spec fn is_marked(job: Job, x: Int, y: Int) -> Bool {
   is_requested(job.repairs, x, y) or any scratch in job.scratches { scratch.covers(x, y) }
@@ -44,11 +44,11 @@ pub spec fn is_unwritten(done: [Patch], area: Rectangle) -> Bool {
 
 // Every pixel that this patch writes is in a repair area, and is copied from where the last repair
 // that covers it says. That repair isn't skipped.
-pub spec fn follows_choices(job: Job, patch: Patch) -> Bool {
+pub spec fn follows_winners(job: Job, patch: Patch) -> Bool {
   every y in patch.area.y..patch.area.y + patch.area.height {
     every x in patch.area.x..patch.area.x + patch.area.width {
       any index, repair in job.repairs {
-        is_last_choice(job.repairs, index, x, y)
+        is_last_over(job.repairs, index, x, y)
           and not repair.is_skipped
           and repair.from is some(from)
           and patch.from.x - patch.area.x == from.x - repair.area.x
@@ -89,7 +89,7 @@ pub spec fn is_reported(unfinished: [Unfinished], line: Int) -> Bool {
 
 // Whether a pixel belongs to the repair at `index`, and no patch writes it.
 pub spec fn is_left(job: Job, patches: [Patch], index: Int, x: Int, y: Int) -> Bool {
-  is_last_choice(job.repairs, index, x, y) and not is_patched(patches, x, y)
+  is_last_over(job.repairs, index, x, y) and not is_patched(patches, x, y)
 }
 
 pub spec fn left_in_row(job: Job, patches: [Patch], index: Int, y: Int, end: Int) -> Int {
@@ -122,7 +122,7 @@ spec fn is_true_report(job: Job, patches: [Patch], report: Unfinished) -> Bool {
 pub spec fn keeps_rules(job: Job, patches: [Patch], unfinished: [Unfinished]) -> Bool {
   copies_only_clean(job, patches)
     and writes_once(patches)
-    and every patch in patches { follows_choices(job, patch) }
+    and every patch in patches { follows_winners(job, patch) }
     and reports_the_rest(job, patches, unfinished)
     and reports_truly(job, patches, unfinished)
 }

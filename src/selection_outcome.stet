@@ -1,13 +1,13 @@
 // What choosing a few lines means for the restorer. These proofs speak of the whole list's job, and
 // rule out the harm that skipping some of it could do.
-import ./choices { is_last_choice }
 import ./geometry { Patch }
 import ./jobs { Job }
 import ./list_format { is_read_from }
 import ./outcome { origin }
-import ./rules { copies_only_clean, follows_choices, is_patched, keeps_rules }
+import ./rules { copies_only_clean, follows_winners, is_patched, keeps_rules }
 import ./selecting { Lines, is_selection }
 import ./tracing { Unfinished }
+import ./winners { is_last_over }
 
 // A pixel changes only if the last repair over it in the whole list was chosen.
 pub proof fn only_chosen_areas_change(
@@ -19,9 +19,9 @@ pub proof fn only_chosen_areas_change(
   y: Int,
 ) {
   require is_selection(selected, job, lines)
-  require every patch in patches { follows_choices(selected, patch) }
+  require every patch in patches { follows_winners(selected, patch) }
   claim origin(patches, x, y) == (x, y) or any index, repair in job.repairs {
-    lines.has(repair.line) and is_last_choice(job.repairs, index, x, y)
+    lines.has(repair.line) and is_last_over(job.repairs, index, x, y)
   }
 
   if patches.size > 0 {

@@ -1,10 +1,10 @@
 // Finds which pixels can be repaired. A pixel's source may be under repair too, so this follows
 // each chain of sources until it reaches a clean pixel, a scratch, an open source or a skipped
 // repair, or comes back to itself.
-import ./choices { Choices }
 import ./geometry { Point }
 import ./grid { Grid }
 import ./jobs { Job, Repair }
+import ./winners { Winners }
 
 pub type Cause =
   | open            // It has no source yet.
@@ -32,25 +32,25 @@ type State = clean | scratched | open | skipped | untraced | on_chain | stuck
 type Setback { pixels_left: Size = 0, cause: Cause? = none }
 
 type Tracer {
-  choices: read Choices,
+  winners: read Winners,
   states: Grid<State>,
   setbacks: List<Setback>,  // There's one for each repair.
   chain: List<Point> = [],
   repairable: List<Point> = [],
 }
   claim every setback in @setbacks {
-    if setback.cause is some(cause) { cause.fits_choice(@choices.job) }
+    if setback.cause is some(cause) { cause.fits_choice(@winners.job) }
   }
 
-pub fn trace(choices: Choices) -> Trace {
-  claim every report in result.unfinished { report.cause.fits_choice(choices.job) }
+pub fn trace(winners: Winners) -> Trace {
+  claim every report in result.unfinished { report.cause.fits_choice(winners.job) }
 
-  job = choices.job
+  job = winners.job
   var states = Grid.filled(job.width, job.height, State.clean)
   for scratch in job.scratches { states.fill(scratch, :scratched) }
   for repair in job.repairs { states.fill(repair.area, first_state(repair)) }
 
-  var tracer = Tracer { choices, states, setbacks: List.filled(job.repairs.size, Setback {}) }
+  var tracer = Tracer { winners, states, setbacks: List.filled(job.repairs.size, Setback {}) }
   for y in 0..job.height {
     for x in 0..job.width { tracer.follow(Point { x, y }) }
   }
@@ -65,7 +65,7 @@ pub fn trace(choices: Choices) -> Trace {
   Trace { repairable: take tracer.repairable, unfinished }
 }
 
-pub fn unfinished_in(job: Job) -> List<Unfinished> { trace(Choices(job)).unfinished }
+pub fn unfinished_in(job: Job) -> List<Unfinished> { trace(Winners(job)).unfinished }
 
 fn first_state(repair: Repair) -> State {
   if repair.is_skipped { :skipped } else if repair.from is none { :open } else { :untraced }
@@ -77,13 +77,13 @@ fn Tracer.follow(edit self, start: Point) {
   while @states.at(end) is :untraced {
     @states.set(end, :on_chain)
     @chain.push(end)
-    end = @choices.source_of(end)
+    end = @winners.source_of(end)
   }
 
   if @states.at(end) is :open { @give_up(end, :open) }
   var is_in_circle = @states.at(end) is :on_chain
   while @chain.pop() is some(point) {
-    source = @choices.source_of(point)
+    source = @winners.source_of(point)
     if @states.at(source) is :clean {
       @states.set(point, :clean)
       @repairable.push(point)
@@ -93,7 +93,7 @@ fn Tracer.follow(edit self, start: Point) {
       @give_up(point, :circle(point))
       is_in_circle = point != end
     } else {
-      lender = @choices.job.repairs[@choices.winner(source)]
+      lender = @winners.job.repairs[@winners.index_at(source)]
       @give_up(point, :waiting(lender.line, lender.is_skipped))
     }
   }
@@ -102,10 +102,10 @@ fn Tracer.follow(edit self, start: Point) {
 // A repair keeps its first cause, unless a later one shows that its own source has to change. It's
 // never left waiting for itself, since a source is settled before the pixel that waits for it.
 fn Tracer.give_up(edit self, point: Point, cause: Cause) {
-  proved require cause.fits_choice(@choices.job)
+  proved require cause.fits_choice(@winners.job)
 
   @states.set(point, :stuck)
-  edit setback = @setbacks[@choices.winner(point)]
+  edit setback = @setbacks[@winners.index_at(point)]
   setback.pixels_left += 1
   replaces = match setback.cause {
     none => true

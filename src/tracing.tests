@@ -2,7 +2,7 @@ import ./jobs
 import ./model
 import ./samples
 
-fn unfinished(list: Str) -> List<Unfinished> { trace(Choices(jobs.parse(list, 10, 1))).unfinished }
+fn unfinished(list: Str) -> List<Unfinished> { trace(Winners(jobs.parse(list, 10, 1))).unfinished }
 
 fn at(x: Int) -> Point { Point { x, y: 0 } }
 
@@ -47,7 +47,7 @@ test "every pixel is repairable or counted as left, as the model says" {
   for seed in 0..2000 {
     listed = samples.random_job(u64(seed))
     job = if skips { samples.skip_some(listed, u64(seed)) } else { listed }
-    traced = trace(Choices(job))
+    traced = trace(Winners(job))
     requested = model.points(job).filter(point => model.last_repair(job, point) is not none)
     expect traced.repairable.sorted_by(point => (point.y, point.x))
       == requested.filter(point => model.clean_origin(job, point) is not none)
@@ -70,7 +70,7 @@ test "every pixel is repairable or counted as left, as the model says" {
 
 // The pixel has to be one that can't be repaired.
 fn is_cause(job: jobs.Job, point: Point, cause: Cause) -> Bool {
-  source = model.chosen_source(job, point) else return cause is :open
+  source = model.source_of(job, point) else return cause is :open
   match cause {
     :open => false
     :scratch(pixel) => pixel == source and model.last_repair(job, source) is none
