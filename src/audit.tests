@@ -14,7 +14,7 @@ const partial = [patch(5, 0, 1, 1, from: (9, 0)), patch(1, 0, 1, 1, from: (5, 0)
 
 // The audit doesn't look at a report's cause.
 fn report(line: Size, pixels_left: Size = 1) -> Unfinished {
-  Unfinished { line, pixels_left, cause: :waiting(2, false) }
+  Unfinished { line, pixels_left, cause: :waiting(2, :unfinished) }
 }
 
 fn accepts(

@@ -19,8 +19,8 @@ pub fn describe_unfinished(repair: Unfinished) -> Text {
   claim result.ends_with(" ({repair.pixels_left.with_noun("pixel")} left)")
 
   // A line that it waits for is either called skipped or blamed, as the cause says.
-  claim if repair.cause is :waiting(line, is_skipped) {
-    if is_skipped {
+  claim if repair.cause is :waiting(line, lender) {
+    if lender is :skipped {
       result.starts_with(
         "line {repair.line} is waiting: it borrows from line {line}, which is skipped ("
       )
@@ -35,8 +35,8 @@ pub fn describe_unfinished(repair: Unfinished) -> Text {
     :open => "needs a source"
     :scratch(point) => "needs a different source: it would copy the scratch at {point}"
     :circle(point) => "needs a different source: the sources of {point} go round in a circle"
-    :waiting(line, true) => "is waiting: it borrows from line {line}, which is skipped"
-    :waiting(line, false) => "is waiting: it borrows from what line {line} can't repair"
+    :waiting(line, :skipped) => "is waiting: it borrows from line {line}, which is skipped"
+    :waiting(line, :unfinished) => "is waiting: it borrows from what line {line} can't repair"
   }
 
   "line {repair.line} {reason} ({repair.pixels_left.with_noun("pixel")} left)"

@@ -22,7 +22,7 @@ pub spec fn Plan.is_right_for(self, job: Job) -> Bool {
 pub fn plan(job: Job, photo: [u8]) -> Plan {
   claim result.is_right_for(job)
   claim result.unfinished == tracing.unfinished_in(job)
-  claim every report in result.unfinished { report.cause.fits_choice(job) }
+  claim every report in result.unfinished { report.cause.is_right_about_skipping(job) }
   claim result.steps == ordering.order(Winners(job), tracing.trace(Winners(job)).repairable)
   claim rehearsal.passes(recipe: result.recipe, photo: photo) returned true
   claim rehearsal.was_replayed(result.recipe, job)

@@ -7,16 +7,20 @@ import ./jobs { Job, Repair }
 import ./winners { Winners }
 
 pub type Cause =
-  | open            // It has no source yet.
-  | scratch(Point)  // It copies this pixel, which is damaged and has no repair.
-  | circle(Point)   // The sources of this pixel of its own lead back to that pixel.
-  // It borrows from that line's repair, which is skipped, or else can't repair that part.
-  | waiting(line: Size, is_skipped: Bool)
+  | open                         // It has no source yet.
+  | scratch(Point)               // It copies this pixel, which is damaged and has no repair.
+  | circle(Point)                // The sources of this pixel of its own lead back to that pixel.
+  | waiting(line: Size, Lender)  // It borrows from that line's repair, which leaves the damage.
+
+// Why a repair that's borrowed from leaves that part damaged.
+pub type Lender = skipped | unfinished
 
 // Whether any line that a cause names has a repair, which is skipped just if the cause says so.
-pub spec fn Cause.fits_choice(self, job: Job) -> Bool {
-  if self is :waiting(line, is_skipped) {
-    any repair in job.repairs { repair.line == line and repair.is_skipped == is_skipped }
+pub spec fn Cause.is_right_about_skipping(self, job: Job) -> Bool {
+  if self is :waiting(line, lender) {
+    any repair in job.repairs {
+      repair.line == line and repair.is_skipped == (lender is :skipped)
+    }
   }
 }
 
@@ -39,11 +43,11 @@ type Tracer {
   repairable: List<Point> = [],
 }
   claim every setback in @setbacks {
-    if setback.cause is some(cause) { cause.fits_choice(@winners.job) }
+    if setback.cause is some(cause) { cause.is_right_about_skipping(@winners.job) }
   }
 
 pub fn trace(winners: Winners) -> Trace {
-  claim every report in result.unfinished { report.cause.fits_choice(winners.job) }
+  claim every report in result.unfinished { report.cause.is_right_about_skipping(winners.job) }
 
   job = winners.job
   var states = Grid.filled(job.width, job.height, State.clean)
@@ -94,7 +98,7 @@ fn Tracer.follow(edit self, start: Point) {
       is_in_circle = point != end
     } else {
       lender = @winners.job.repairs[@winners.index_at(source)]
-      @give_up(point, :waiting(lender.line, lender.is_skipped))
+      @give_up(point, :waiting(lender.line, if lender.is_skipped { :skipped } else { :unfinished }))
     }
   }
 }
@@ -102,7 +106,7 @@ fn Tracer.follow(edit self, start: Point) {
 // A repair keeps its first cause, unless a later one shows that its own source has to change. It's
 // never left waiting for itself, since a source is settled before the pixel that waits for it.
 fn Tracer.give_up(edit self, point: Point, cause: Cause) {
-  proved require cause.fits_choice(@winners.job)
+  proved require cause.is_right_about_skipping(@winners.job)
 
   @states.set(point, :stuck)
   edit setback = @setbacks[@winners.index_at(point)]

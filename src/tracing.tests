@@ -18,7 +18,7 @@ test "a scratch that's repaired can be borrowed from" {
 test "repairs that swap areas are a circle, and one that borrows from them only waits" {
   expect unfinished("repair 0,0 1x1 from 2,0\nrepair 2,0 2x1 from 4,0\nrepair 4,0 2x1 from 2,0")
     == [
-      Unfinished { line: 1, pixels_left: 1, cause: :waiting(2, false) },
+      Unfinished { line: 1, pixels_left: 1, cause: :waiting(2, :unfinished) },
       Unfinished { line: 2, pixels_left: 2, cause: :circle(at(2)) },
       Unfinished { line: 3, pixels_left: 2, cause: :circle(at(4)) },
     ]
@@ -36,9 +36,9 @@ test "a repair that both waits and copies a scratch is blamed for the scratch" {
 
 test "a repair with an open source can't be made, and one that borrows from it waits" {
   expect unfinished("repair 0,0 2x1 from 3,0\nrepair 4,0 2x1 from ?\nrepair 9,0 1x1 from 5,0") == [
-    Unfinished { line: 1, pixels_left: 1, cause: :waiting(2, false) },
+    Unfinished { line: 1, pixels_left: 1, cause: :waiting(2, :unfinished) },
     Unfinished { line: 2, pixels_left: 2, cause: :open },
-    Unfinished { line: 3, pixels_left: 1, cause: :waiting(2, false) },
+    Unfinished { line: 3, pixels_left: 1, cause: :waiting(2, :unfinished) },
   ]
 }
 
@@ -75,8 +75,9 @@ fn is_cause(job: jobs.Job, point: Point, cause: Cause) -> Bool {
     :open => false
     :scratch(pixel) => pixel == source and model.last_repair(job, source) is none
     :circle(pixel) => pixel == point and model.comes_back(job, point)
-    :waiting(line, is_skipped) => {
-      model.last_repair(job, source)?.line == line and model.is_skipped(job, source) == is_skipped
+    :waiting(line, lender) => {
+      model.last_repair(job, source)?.line == line
+        and model.is_skipped(job, source) == (lender is :skipped)
     }
   }
 }
