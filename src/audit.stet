@@ -3,7 +3,7 @@
 import ./damage_map { marked_damage, shows_damage }
 import ./geometry { Patch, Point, Rectangle }
 import ./grid { Grid }
-import ./jobs { Job, Repair }
+import ./jobs { Job, Repair, lines_rise }
 import ./rules {
   copies_only_clean, follows_winners, has_clean_source, is_accounted_for, is_reported, is_unwritten,
   keeps_rules, left_above, left_in_row, pixels_left, reports_truly, writes_once,
@@ -13,6 +13,7 @@ import ./winners { Winners }
 
 // Steps through the patches with a map of the damage.
 pub fn passes(winners: Winners, patches: [Patch], unfinished: [Unfinished]) -> Bool {
+  proved require lines_rise(winners.job.repairs)
   claim if result { keeps_rules(winners.job, patches, unfinished) }
 
   job = winners.job
@@ -166,6 +167,7 @@ fn reports_match_counts(
   counts: [Int],
   patches: ProofOnly<[Patch]>,
 ) -> Bool {
+  proved require lines_rise(job.repairs)  // This lets a binary search find a line.
   proved require are_counts_left(counts, job, patches)
   claim if result { reports_truly(job, patches, unfinished) }
 

@@ -28,6 +28,14 @@ pub data Job { width: Length, height: Length, repairs: List<Repair>, scratches: 
   where every repair in repairs { repair.fits(width, height) },
     every scratch in scratches { scratch.fits(width, height) }
 
+// Whether each repair is on a later line than those before it, as it is in any job that's read from
+// a list. So a line names just one repair, and can be searched for.
+pub spec fn lines_rise(repairs: [Repair]) -> Bool {
+  every later in 0..repairs.size {
+    every earlier in 0..later { repairs[earlier].line < repairs[later].line }
+  }
+}
+
 pub table Mistake | message: Str {
   bad_line        | "expected `repair X,Y WxH from X,Y` or `scratch X,Y WxH`"
   hidden_line     | "a comment runs on past a line break, so end each line with LF or CR LF"
@@ -72,7 +80,7 @@ pub fn parse(list: [u8], width: Length, height: Length) -> Job {
     // The repairs and scratches so far are just those of the lines so far.
     invariant 0 <= line <= lines.size, _rest.remaining() == lines[line..]
     invariant loses_nothing(repairs, scratches, lines[..line])
-    invariant invents_nothing(repairs, scratches, lines[..line])
+    invariant invents_nothing(repairs, scratches, lines[..line]), lines_rise(repairs)
 
     line += 1
     entry = parse_entry(text, width, height) catch mistake { fail BadLine { line, mistake } }

@@ -1,7 +1,7 @@
 // What the bytes of a repair list say. The claims on `jobs.parse` hold it to these definitions, so
 // they mustn't call any of its code.
 import ./geometry { Patch, Point, Rectangle }
-import ./jobs { Job, Repair }
+import ./jobs { Job, Repair, lines_rise }
 
 pub spec fn lines_of(list: [u8]) -> List<List<u8>> {
   (list.strip_prefix("\u{feff}") else list).parts('\n')
@@ -65,6 +65,7 @@ pub spec fn is_valid(line: [u8], width: Int, height: Int) -> Bool {
 pub spec fn is_read_from(job: Job, list: [u8]) -> Bool {
   loses_nothing(job.repairs, job.scratches, lines_of(list))
     and invents_nothing(job.repairs, job.scratches, lines_of(list))
+    and lines_rise(job.repairs)
 }
 
 pub spec fn loses_nothing(repairs: [Repair], scratches: [Rectangle], lines: [List<u8>]) -> Bool {
@@ -81,12 +82,9 @@ pub spec fn invents_nothing(repairs: [Repair], scratches: [Rectangle], lines: [L
   (every scratch in scratches {
     any line in lines { says_scratch(line, scratch) }
   })
-    and (every repair in repairs {
+    and every repair in repairs {
       1 <= repair.line <= lines.size
         and says_repair(lines[repair.line - 1], repair.area, repair.from)
         and not repair.is_skipped
-    })
-    and every later in 0..repairs.size {
-      every earlier in 0..later { repairs[earlier].line < repairs[later].line }
     }
 }

@@ -7,7 +7,7 @@ import system
 import ./delivering { Delivery, deliver }
 import ./failures { BadFile, bad_file }
 import ./file_kinds
-import ./jobs { Job }
+import ./jobs { Job, lines_rise }
 import ./legacy { Legacy }
 import ./list_format
 import ./matching { Reach }
@@ -100,10 +100,7 @@ spec fn is_asked_for(job: Job, listed: Job, lines: Lines?) -> Bool {
 
 // Without --lines, the whole job is done, even if it has no repair.
 fn apply_lines(file: cli.File, job: Job, lines: Lines?) -> Job {
-  proved require every later in 0..job.repairs.size {
-    every earlier in 0..later { job.repairs[earlier].line < job.repairs[later].line }
-  }
-
+  proved require lines_rise(job.repairs)
   claim if succeeds { is_asked_for(result, job, lines) }
   claim fails
     == (lines is some(given) and every repair in job.repairs { not given.has(repair.line) })

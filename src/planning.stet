@@ -1,6 +1,6 @@
 // Turns a job into a recipe that has passed the audit and the old replay.
 import ./audit
-import ./jobs { Job }
+import ./jobs { Job, lines_rise }
 import ./ordering { Step }
 import ./recipe
 import ./rehearsal
@@ -20,6 +20,7 @@ pub spec fn Plan.is_right_for(self, job: Job) -> Bool {
 
 // No job should fail either check, so a failure is a bug, and panics before anything is saved.
 pub fn plan(job: Job, photo: [u8]) -> Plan {
+  proved require lines_rise(job.repairs)
   claim result.is_right_for(job)
   claim result.unfinished == tracing.unfinished_in(job)
   claim every report in result.unfinished { report.cause.is_right_about_skipping(job) }

@@ -1,5 +1,5 @@
 // The lines that the restorer chose to try on their own, written as in `3,7-9,12`.
-import ./jobs { Job, Repair }
+import ./jobs { Job, Repair, lines_rise }
 
 type LineNumber = Int where 1 <= it <= 999_999_999
 
@@ -91,10 +91,7 @@ pub spec fn is_selection(selected: Job, job: Job, lines: Lines) -> Bool {
 }
 
 pub fn select(job: Job, lines: Lines) -> Job {
-  proved require every later in 0..job.repairs.size {
-    every earlier in 0..later { job.repairs[earlier].line < job.repairs[later].line }
-  }
-
+  proved require lines_rise(job.repairs)
   claim is_selection(result, job, lines)
 
   spans = lines.spans.sorted_by(span => span.first)

@@ -1,7 +1,7 @@
 // Gives a clean source to each repair that needs one.
 import parallel
 import ./file_kinds
-import ./jobs { Job, Repair }
+import ./jobs { Job, Repair, lines_rise }
 import ./list_format { is_read_from }
 import ./masking { MaskedPhoto }
 import ./match_rules { is_best }
@@ -114,10 +114,7 @@ table needs_source(cause: Cause) -> Bool {
 }
 
 fn find_sources(job: Job, photo: Photo, reports: [Unfinished], reach: Reach) -> List<Suggestion> {
-  proved require every later in 0..job.repairs.size {
-    every earlier in 0..later { job.repairs[earlier].line < job.repairs[later].line }
-  }
-
+  proved require lines_rise(job.repairs)
   claim are_best(result, reports, job, photo, reach)
 
   in_need = Set.of(reports.filter(it => needs_source(it.cause)).map(it => it.line))
