@@ -22,132 +22,128 @@ pub fn Match.mismatch(self) -> Int? {
   (2 * @total + @rim_size) / (2 * @rim_size)
 }
 
+// What stays the same throughout the search for one repair's source.
+type Search {
+  photo: read MaskedPhoto,
+  repair: Repair,
+  reach: Reach,
+  start: Point,
+  rim: List<Point>,
+}
+  claim @start == match_rules.start_of(@repair)
+  claim pairs(@rim) == match_rules.rim(@photo.job, @repair.area)
+  claim every point in @rim { match_rules.is_visible(@photo.job, point.x, point.y) }
+
 // Returns none if there's no candidate. The repair's area has to be marked in the photo.
 pub fn best_source(photo: MaskedPhoto, repair: Repair, reach: Reach) -> Match? {
-  spec original = photo.original
-  spec job = photo.job
-  claim is_best(original, job, repair, reach, result)
+  claim is_best(photo.original, photo.job, repair, reach, result)
 
   area = repair.area
   start = repair.from else area.corner()
+  search = Search { photo, repair, reach, start, rim: rim_of(photo, area) }
   (left, right) = positions(start.x, area.width, photo.width, reach)
   (top, bottom) = positions(start.y, area.height, photo.height, reach)
-  rim = rim_of(photo, area)
-  first = Rectangle { ..area, x: left, y: top }
-  var sweep = Sweep(photo, first, count: right - left), best: Match? = none
-  for y in top..bottom {
-    best = best_in_row(photo, repair, proof_only(reach), rim, left, y, sweep.next_row(), best)
-  }
+  top_left = Rectangle { ..area, x: left, y: top }
+  var sweep = Sweep(photo, top_left, count: right - left), best: Match? = none
+  for y in top..bottom { best = search.best_in_row(left, y, sweep.next_row(), best) }
 
   best
+}
+
+spec fn Search.has_candidate(self, x: Int, y: Int) -> Bool {
+  match_rules.is_candidate(@photo.job, @repair, @reach, x, y)
 }
 
 // Whether `best` is the winner among the candidates that come before x,y in reading order.
-spec fn is_best_before(
-  photo: MaskedPhoto,
-  repair: Repair,
-  reach: Int,
-  best: Match?,
-  x: Int,
-  y: Int,
-) -> Bool {
+spec fn Search.is_best_before(self, best: Match?, x: Int, y: Int) -> Bool {
   (if best is some(found) {
-    is_scored(photo.original, photo.job, repair, reach, found)
+    is_scored(@photo.original, @photo.job, @repair, @reach, found)
       and (found.from.y < y or found.from.y == y and found.from.x < x)
   })
     and (every row in 0..y {
-      every column in 0..photo.job.width {
-        is_no_better(photo.original, photo.job, repair, reach, best, column, row)
+      every column in 0..@photo.job.width {
+        is_no_better(@photo.original, @photo.job, @repair, @reach, best, column, row)
       }
     })
     and every column in 0..x {
-      is_no_better(photo.original, photo.job, repair, reach, best, column, y)
+      is_no_better(@photo.original, @photo.job, @repair, @reach, best, column, y)
     }
 }
 
-// Returns the better of `so_far` and the candidates in one row. `is_clean` says which of the row's
+// Returns the best of `so_far` and the candidates in one row. `usable` says which of the row's
 // positions are candidates, from `left` on.
-fn best_in_row(
-  photo: MaskedPhoto,
-  repair: Repair,
-  reach: ProofOnly<Reach>,
-  rim: [Point],
-  left: Size,
-  y: Size,
-  is_clean: [Bool],
-  so_far: Match?,
-) -> Match? {
-  spec original = photo.original
-  spec job = photo.job
-  proved require pairs(rim) == match_rules.rim(job, repair.area)
-  proved require every point in rim { match_rules.is_visible(job, point.x, point.y) }
+fn Search.best_in_row(self, left: Size, y: Size, usable: [Bool], so_far: Match?) -> Match? {
   proved require every x: Int {
-    match_rules.is_candidate(job, repair, reach, x, y)
-      == (0 <= x - left < is_clean.size and is_clean[x - left])
+    @has_candidate(x, y) == (0 <= x - left < usable.size and usable[x - left])
   }
 
-  proved require is_best_before(photo, repair, reach, so_far, 0, y)
-  claim is_best_before(photo, repair, reach, result, 0, y + 1)
+  proved require @is_best_before(so_far, 0, y)
+  claim @is_best_before(result, 0, y + 1)
 
-  area = repair.area
-  start = repair.from else area.corner()
-  var best = so_far, first: Size = 0
-  while first < is_clean.size {
-    // Scoring is the slow part, so it's only done along stretches of candidates.
-    if not is_clean[first] {
-      first += 1
-      continue
+  // Scoring is the slow part, so it's only done along stretches of candidates.
+  var best = so_far, at: Size = 0
+  while at < usable.size {
+    invariant at <= usable.size, @is_best_before(best, left + at, y)
+
+    if usable[at] {
+      end = stretch_end(usable, at)
+      best = @best_in_stretch(left + at, y, usable[at..end], best)
+      at = end
+    } else {
+      at += 1
     }
-
-    end = stretch_end(is_clean, first)
-    totals = score_row(photo, rim, left + first - area.x, y - area.y, count: end - first)
-    for offset, total in totals {
-      invariant is_best_before(photo, repair, reach, best, left + first + offset, y)
-
-      // Nearly every position loses on its total alone, which is quick to see.
-      if best is some(leader) and total > leader.total {
-        prove match_rules.holds_against(original, job, repair, leader, left + first + offset, y)
-
-        continue
-      }
-
-      rival = Match { from: Point { x: left + first + offset, y }, total, rim_size: rim.size }
-
-      // Either the leader holds against the rival, or the rival holds against all that the leader
-      // did.
-      prove if best is some(leader) and not beats(rival, leader, start) {
-        match_rules.holds_against(original, job, repair, leader, left + first + offset, y)
-      }
-
-      prove every row in 0..job.height {
-        every x in 0..job.width {
-          if is_no_better(original, job, repair, reach, best, x, row)
-              and (if best is some(leader) { beats(rival, leader, start) }) {
-            is_no_better(original, job, repair, reach, rival, x, row)
-          }
-        }
-      }
-
-      if best is some(leader) and not beats(rival, leader, start) { continue }
-      if is_clean[first + offset] { best = rival }
-    }
-
-    first = end
   }
 
   best
+}
+
+// Does the same for one stretch of a row, which begins at `left`.
+fn Search.best_in_stretch(self, left: Size, y: Size, usable: [Bool], so_far: Match?) -> Match? {
+  proved require every at, is_usable in usable { is_usable == @has_candidate(left + at, y) }
+  proved require @is_best_before(so_far, left, y)
+  claim @is_best_before(result, left + usable.size, y)
+
+  area = @repair.area
+  var best = so_far
+  for at, total in score_row(@photo, @rim, left - area.x, y - area.y, count: usable.size) {
+    invariant @is_best_before(best, left + at, y)
+
+    // Nearly every position loses on its total alone, which is quick to see.
+    if best is some(leader) and total > leader.total { continue }
+
+    rival = Match { from: Point { x: left + at, y }, total, rim_size: @rim.size }
+
+    // A stretch may have short gaps, which were scored with the rest but hold no candidate. It's
+    // quicker to test for that last.
+    if @beats(rival, best) and usable[at] { best = rival }
+  }
+
+  best
+}
+
+// Candidates are tried in reading order, so a full tie stays with the highest and leftmost.
+fn Search.beats(self, rival: Match, so_far: Match?) -> Bool {
+  // Whichever one wins is the best up to and including the rival's position.
+  claim if is_scored(@photo.original, @photo.job, @repair, @reach, rival)
+      and @is_best_before(so_far, rival.from.x, rival.from.y) {
+    @is_best_before(if result { rival } else { so_far }, rival.from.x + 1, rival.from.y)
+  }
+
+  leader = so_far else return true
+  if rival.total != leader.total { return rival.total < leader.total }
+  squared_distance(rival.from, @start) < squared_distance(leader.from, @start)
 }
 
 // Scoring this many positions in vain takes about as long as starting on another stretch.
 const max_gap = 64
 
-// Returns the end of the stretch that begins with the candidate at `first`, and has no long gap.
-fn stretch_end(is_clean: [Bool], first: Size) -> Size {
-  require first < is_clean.size
-  claim first < result <= is_clean.size
+// Returns the end of the stretch that begins with the candidate at `begin`, and has no long gap.
+fn stretch_end(usable: [Bool], begin: Size) -> Size {
+  require begin < usable.size
+  claim begin < result <= usable.size
 
-  var end = first + 1
-  while is_clean[end..].first_items(max_gap).find_last_where(it => it) is some(last) {
+  var end = begin + 1
+  while usable[end..].first_items(max_gap).find_last_where(it => it) is some(last) {
     end += last + 1
   }
 
@@ -157,13 +153,6 @@ fn stretch_end(is_clean: [Bool], first: Size) -> Size {
 // Returns the range of positions that a candidate can have along one side of the photo.
 fn positions(start: Int, length: Length, side: Length, reach: Reach) -> (Int, Int) {
   (max(start - length - reach, 0), min(start + length + reach, side - length) + 1)
-}
-
-// Candidates are tried in reading order, so a full tie stays with the highest and leftmost.
-fn beats(rival: Match, leader: Match, start: Point) -> Bool {
-  rival.total < leader.total
-    or (rival.total == leader.total
-      and squared_distance(rival.from, start) < squared_distance(leader.from, start))
 }
 
 fn squared_distance(a: Point, b: Point) -> Int {
