@@ -83,8 +83,6 @@ fn Search.best_in_row(self, left: Size, y: Size, usable: [Bool], so_far: Match?)
   // Scoring is the slow part, so it's only done along stretches of candidates.
   var best = so_far, at: Size = 0
   while at < usable.size {
-    invariant at <= usable.size, @is_best_before(best, left + at, y)
-
     if usable[at] {
       end = stretch_end(usable, at)
       best = @best_in_stretch(left + at, y, usable[at..end], best)

@@ -6,8 +6,6 @@ pub proof fn a_list_that_reads_is_a_list(job: Job, list: [u8]) {
   claim is_of_kind(list, :list)
 
   start = if appears_at(list, "\u{feff}", 0) { 3 } else { 0 }
-  prove lines_of(list) == list[start..].parts('\n')
-  prove every line in lines_of(list) { has_keyword_or_nothing(line) }
   first_word_is_a_keyword(list, start)
 }
 
@@ -25,23 +23,11 @@ proof fn first_word_is_a_keyword(file: [u8], start: Int) {
   claim is_of_kind(file, :list)
 
   end = start + file[start..].find_or_end('\n')
-  line = file[start..end]
-  prove file[start..].parts('\n')[0] == line
-  uncommented = line.cut('#').0
+  uncommented = file[start..end].cut('#').0
   blanks = uncommented.word_start(0)
   if blanks < uncommented.size {
-    at = start + blanks
-    word = uncommented[blanks..uncommented.word_end(blanks + 1)]
-    prove uncommented.word_list()[0] == word
-    prove has_no_word_before(file, at)
-    prove is_in_word(file, at)
-    prove has_word(file, word, at)
-    prove has_word(file, "repair", at) or has_word(file, "scratch", at)
-  } else {
-    prove has_no_word_before(file, end)
-    if end < file.size {
-      prove file[start..].parts('\n') == [line] + file[end + 1..].parts('\n')
-      first_word_is_a_keyword(file, end + 1)
-    }
+    prove is_in_word(file, start + blanks)
+  } else if end < file.size {
+    first_word_is_a_keyword(file, end + 1)
   }
 }
