@@ -1,5 +1,5 @@
 #!/bin/sh
-# Runs README.md's example through the built program, $PROGRAM.
+# Takes example/repairs.txt through each command of the built program, $PROGRAM.
 set -eu
 . "$(dirname "$0")/helpers.sh"
 photo=$example/photo.pgm

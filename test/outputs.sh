@@ -37,6 +37,10 @@ done
 "$PROGRAM" write photo list -o /dev/fd/3 3> empty
 cmp empty recipe
 
+# A named pipe can't be the output.
+mkfifo pipe
+expect_refused "it's a pipe, a socket or a device that can't be used here" write photo list -o pipe
+
 # Only the beginning of a large file is read. These have 64 GB each, nearly all of it a hole.
 truncate -s 64G huge
 expect_refused "$not_a_list" suggest photo list -o huge
