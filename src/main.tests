@@ -2,6 +2,7 @@
 // lines_option.tests, suggest_command.tests and saving.tests.
 import server/scenarios { CommandResult, read_file, run_command, write_file }
 import ./helpers { patch }
+import ./jobs { Job }
 import ./model
 import ./samples
 import ./scenes { expect_replay, numbered_photo, refused, scratched, with_inputs, with_job }
